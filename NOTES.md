@@ -1,0 +1,14 @@
+# Notes
+
+## Open questions
+- **What if a panel closes, or an item is deleted, while the box is open?** The spec fixes the target at the moment the box opened, so a session never looks at the app again. Sending "Close" on to the window because the editor has gone would do something that the person didn't choose. The app should drop the session, or ignore an invocation for what's gone.
+- **What makes a panel "willing"?** Here, that it listed the command among its offers when the box opened. A panel can't veto a command for its ancestors. A modal dialog gets that effect by leaving them out of the chain.
+- **When does the selection "settle" an argument?** Here, only if the developer marked the parameter `from_selection`, and the selection leaves no choice. Otherwise a selected folder could silently become the destination of a move.
+
+## Rules that must always hold
+1. A command is never issued with a missing or wrongly typed argument.
+2. A command goes to the panel that had focus when the box opened, or its nearest willing ancestor.
+3. Stepping back restores that prompt's text and highlighted row exactly.
+4. One opening of the box issues at most one command, and none after Escape.
+5. What's issued is what I chose: the rows that I picked, the text that I typed and what I had selected.
+6. I'm not asked for what my selection settles, and the box never guesses among several selected things.
