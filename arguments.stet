@@ -1,0 +1,95 @@
+// The types that a command's arguments can have, their values, and how typed text becomes one.
+
+import unicode
+
+// One of the app's own things, such as a file or a user. Its kind and id together identify it.
+pub data Item {
+  kind: Text,
+  id: Text,
+  label: Text,        // What a row shows, and what's searched.
+  detail: Text = "",  // Shown beside the label, to tell namesakes apart.
+}
+
+// The type of an argument.
+pub type Kind =
+  | text  // Any text but the empty one.
+  | checked_text(TextCheck)
+  | integer(Int, Int)  // The lowest and the highest that are allowed.
+  | number(F64, F64)
+  | yes_no
+  | choice(List<Text>)
+  | item(Text)   // One Item of this kind.
+  | items(Text)  // One or more.
+
+// The app's own rule for a text, such as a date's. It returns what's wrong, or none to accept it.
+pub type TextCheck = fn(Str) -> Text?
+
+pub type Value =
+  | text(Text)
+  | integer(Int)
+  | number(F64)
+  | yes_no(Bool)
+  | choice(Text)
+  | item(Item)
+  | items(List<Item>)
+
+// Why Enter wasn't accepted.
+pub type Refusal =
+  | needs_text
+  | needs_integer(Int, Int)
+  | needs_number(F64, F64)
+  | needs_row
+  | failed_check(Text)
+
+pub Refusal is Shown {
+  fn text(self) -> Text {
+    match self {
+      :needs_text => "Type something first"
+      :needs_integer(low, high) => "Type a whole number from {low} to {high}"
+      :needs_number(low, high) => "Type a number from {low} to {high}"
+      :needs_row => "There's nothing to pick"
+      :failed_check(complaint) => complaint
+    }
+  }
+}
+
+// What it means for a value to be rightly typed.
+pub spec fn fits(value: Value, kind: Kind) -> Bool {
+  match kind {
+    :text => value is :text(text) and text.size > 0
+    :checked_text(complaint_about) => value is :text(text) and complaint_about(text) is none
+    :integer(low, high) => value is :integer(n) and low <= n <= high
+    :number(low, high) => value is :number(x) and low <= x <= high
+    :yes_no => value is :yes_no(_)
+    :choice(options) => value is :choice(option) and options.has(option)
+    :item(wanted) => value is :item(item) and item.kind == wanted
+    :items(wanted) => value is :items(items)
+      and items.size > 0
+      and every item in items { item.kind == wanted }
+  }
+}
+
+// Reads a value of this kind. The kinds that are picked from rows can't be typed in.
+internal fn Kind.parse(self, text: Str) -> Value fails Refusal {
+  claim if succeeds { fits(result, self) }
+
+  match self {
+    :text => {
+      if text.is_empty() { fail :needs_text }
+      :text(text)
+    }
+    :checked_text(complaint_about) => {
+      if complaint_about(text) is some(complaint) { fail :failed_check(complaint) }
+      :text(text)
+    }
+    :integer(low, high) => {
+      if unicode.trim(text).to_int() is some(n) and low <= n <= high { return :integer(n) }
+      fail :needs_integer(low, high)
+    }
+    :number(low, high) => {
+      if unicode.trim(text).to_float() is some(x) and low <= x <= high { return :number(x) }
+      fail :needs_number(low, high)
+    }
+    :yes_no | :choice(_) | :item(_) | :items(_) => fail :needs_row
+  }
+}
