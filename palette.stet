@@ -4,8 +4,15 @@
 pub module
 
 import ./arguments
+import ./commands
 
 pub type Item = arguments.Item
 pub type Kind = arguments.Kind
 pub type Refusal = arguments.Refusal
 pub type Value = arguments.Value
+
+pub type BadCommand = commands.BadCommand
+pub type Command<Action> = commands.Command<Action>
+pub type Flaw = commands.Flaw
+pub type Parameter = commands.Parameter
+pub type Registry<Action> = commands.Registry<Action>

@@ -1,0 +1,73 @@
+// The commands that an app registers. An Action is the app's own name for one, usually a case of a
+// variant, so that the compiler catches a misspelled or unhandled command.
+
+import ./arguments { Kind }
+
+pub data Parameter {
+  name: Text,  // What the prompt shows, and what the argument is read by.
+  kind: Kind,
+}
+
+pub data Command<Action: Owned + Key + Copy> {
+  action: Action,
+  title: Text,
+  parameters: List<Parameter> = [],
+}
+
+// Why a command can't be registered.
+pub data BadCommand { title: Text, flaw: Flaw }
+
+// A case's text is the name of the parameter at fault.
+pub type Flaw = repeated_action | repeated_name(Text) | no_valid_value(Text)
+
+pub BadCommand is Shown {
+  fn text(self) -> Text {
+    reason = match @flaw {
+      :repeated_action => "its action is already registered"
+      :repeated_name(name) => "it has two parameters named {name}"
+      :no_valid_value(name) => "no value would fit its parameter {name}"
+    }
+
+    "can't register {@title}: {reason}"
+  }
+}
+
+pub type Registry<Action: Owned + Key + Copy> {
+  pub readonly commands: Map<Action, Command<Action>>,
+}
+
+pub fn Registry.new() -> Registry<Action> { Registry { commands: Map() } }
+
+// Adds a command. Until something is typed, commands are listed in the order they were added.
+pub fn Registry.add(edit self, take command: Command<Action>) fails BadCommand {
+  claim if succeeds {
+    identical(@commands.get(old command.action), some(old command))
+  }
+
+  claim if fails { identical(self, old self) }
+  claim every action, earlier in old @commands { identical(@commands.get(action), some(earlier)) }
+
+  if @flaw_in(command) is some(flaw) { fail BadCommand { title: command.title, flaw } }
+  @commands[command.action] = command
+}
+
+fn Registry.flaw_in(self, command: Command<Action>) -> Flaw? {
+  if @commands.has(command.action) { return :repeated_action }
+
+  for at, parameter in command.parameters {
+    earlier = command.parameters[..at]
+    if earlier.any(other => other.name == parameter.name) { return :repeated_name(parameter.name) }
+    if not has_values(parameter.kind) { return :no_valid_value(parameter.name) }
+  }
+
+  none
+}
+
+fn has_values(kind: Kind) -> Bool {
+  match kind {
+    :integer(low, high) => low <= high
+    :number(low, high) => low <= high
+    :choice(options) => not options.is_empty()
+    :text | :checked_text(_) | :yes_no | :item(_) | :items(_) => true
+  }
+}

@@ -1,0 +1,32 @@
+fn register(take parameters: List<Parameter>) {
+  var registry = Registry<Text>.new()
+  registry.add(Command { action: "resize", title: "Resize", parameters })
+}
+
+test "an action is registered once, though titles may repeat" {
+  var registry = Registry<Text>.new()
+  registry.add(Command { action: "close tab", title: "Close" })
+  registry.add(Command { action: "close window", title: "Close" })
+
+  again = Command<Text> { action: "close tab", title: "Shut" }
+  expect registry.add(again) fails BadCommand { title: "Shut", flaw: :repeated_action }
+  expect registry.commands.map((_, command) => command.title) == ["Close", "Close"]
+}
+
+test "parameters need names of their own" {
+  width = Parameter { name: "Width", kind: :integer(5, 5) }
+  register([width, Parameter { ..width, name: "Height" }])
+  expect register([width, width]) fails BadCommand { flaw: :repeated_name("Width"), .. }
+}
+
+test "a prompt that nobody could answer is refused" {
+  kind =
+    each(Kind.integer(2, 1), Kind.number(2.0, 1.0), Kind.number(0.0 / 0.0, 1.0), Kind.choice([]))
+  width = Parameter { name: "Width", kind }
+  expect register([width]) fails BadCommand { flaw: :no_valid_value("Width"), .. }
+}
+
+test "a refusal names the command and the parameter" {
+  failure = BadCommand { title: "Resize", flaw: :repeated_name("Width") }
+  expect "{failure}" == "can't register Resize: it has two parameters named Width"
+}
