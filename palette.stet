@@ -5,6 +5,7 @@ pub module
 
 import ./arguments
 import ./commands
+import ./focus
 
 pub type Item = arguments.Item
 pub type Kind = arguments.Kind
@@ -16,3 +17,5 @@ pub type Command<Action> = commands.Command<Action>
 pub type Flaw = commands.Flaw
 pub type Parameter = commands.Parameter
 pub type Registry<Action> = commands.Registry<Action>
+
+pub type Panel<Action> = focus.Panel<Action>

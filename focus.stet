@@ -1,0 +1,34 @@
+// Finds who would handle a command. A focus chain lists the panel that has the focus first, then
+// its parent, and so on out to the app itself.
+
+pub data Panel<Action: Owned + Key + Copy> {
+  id: Text,
+  title: Text,           // Shown beside each command that this panel would handle.
+  offers: List<Action>,  // What it's willing to handle at the moment.
+}
+
+// Whether the panel at this depth is the focused one or an ancestor, is willing, and is the
+// nearest.
+pub spec fn is_nearest_willing<Action: Owned + Key + Copy>(
+  chain: [Panel<Action>],
+  action: Action,
+  depth: Int,
+) -> Bool {
+  0 <= depth < chain.size
+    and chain[depth].offers.has(action)
+    and every nearer in 0..depth { not chain[nearer].offers.has(action) }
+}
+
+// Returns the position in the chain of the panel that would handle the action.
+internal fn find_handler<Action: Owned + Key + Copy>(
+  chain: [Panel<Action>],
+  action: Action,
+) -> Size? {
+  claim if result is some(depth) {
+    is_nearest_willing(chain, action, depth)
+  } else {
+    every panel in chain { not panel.offers.has(action) }
+  }
+
+  chain.find_where(panel => panel.offers.has(action))
+}

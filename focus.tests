@@ -1,0 +1,19 @@
+type Action = close | save | quit | print
+
+const chain: List<Panel<Action>> = [
+  Panel { id: "find", title: "Find bar", offers: [:close] },
+  Panel { id: "editor", title: "Editor", offers: [:save, :close] },
+  Panel { id: "split", title: "Split", offers: [] },
+  Panel { id: "window", title: "Window", offers: [:close, :save, :quit] },
+]
+
+test "the innermost panel that offers a command handles it" {
+  expect find_handler(chain, Action.close) == 0
+  expect find_handler(chain, Action.save) == 1
+  expect find_handler(chain, Action.quit) == 3
+}
+
+test "a command that no panel offers has no handler" {
+  expect find_handler(chain, Action.print) is none
+  expect find_handler(chain[..0], Action.close) is none
+}
