@@ -10,6 +10,20 @@ pub data Item {
   detail: Text = "",  // Shown beside the label, to tell namesakes apart.
 }
 
+// Returns the items of one kind, in order, leaving out any that repeats an id.
+internal fn distinct_items(items: [Item], kind: Str) -> List<Item> {
+  claim every item in result { item.kind == kind }
+
+  var seen = Set<Text>(), found = List<Item>()
+  for item in items {
+    if item.kind != kind or seen.has(item.id) { continue }
+    seen.add(item.id)
+    found.push(item)
+  }
+
+  found
+}
+
 // The type of an argument.
 pub type Kind =
   | text  // Any text but the empty one.

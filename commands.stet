@@ -6,6 +6,7 @@ import ./arguments { Kind }
 pub data Parameter {
   name: Text,  // What the prompt shows, and what the argument is read by.
   kind: Kind,
+  from_selection: Bool = false,  // Skips the prompt when the selection settles the argument.
 }
 
 pub data Command<Action: Owned + Key + Copy> {
@@ -18,7 +19,12 @@ pub data Command<Action: Owned + Key + Copy> {
 pub data BadCommand { title: Text, flaw: Flaw }
 
 // A case's text is the name of the parameter at fault.
-pub type Flaw = repeated_action | repeated_name(Text) | no_valid_value(Text)
+pub type Flaw =
+  | repeated_action
+  | repeated_name(Text)
+  | no_valid_value(Text)
+  | not_selectable(Text)
+  | shares_selection(Text)
 
 pub BadCommand is Shown {
   fn text(self) -> Text {
@@ -26,6 +32,8 @@ pub BadCommand is Shown {
       :repeated_action => "its action is already registered"
       :repeated_name(name) => "it has two parameters named {name}"
       :no_valid_value(name) => "no value would fit its parameter {name}"
+      :not_selectable(name) => "no selection could fill its parameter {name}"
+      :shares_selection(name) => "its parameter {name} takes the same selection as an earlier one"
     }
 
     "can't register {@title}: {reason}"
@@ -58,6 +66,13 @@ fn Registry.flaw_in(self, command: Command<Action>) -> Flaw? {
     earlier = command.parameters[..at]
     if earlier.any(other => other.name == parameter.name) { return :repeated_name(parameter.name) }
     if not has_values(parameter.kind) { return :no_valid_value(parameter.name) }
+    if not parameter.from_selection { continue }
+
+    // Two that shared a source would compare a file with itself, or move a folder into itself.
+    source = source_of(parameter.kind) else return :not_selectable(parameter.name)
+    if earlier.any(other => other.from_selection and source_of(other.kind) == source) {
+      return :shares_selection(parameter.name)
+    }
   }
 
   none
@@ -69,5 +84,16 @@ fn has_values(kind: Kind) -> Bool {
     :number(low, high) => low <= high
     :choice(options) => not options.is_empty()
     :text | :checked_text(_) | :yes_no | :item(_) | :items(_) => true
+  }
+}
+
+// The part of a selection that can fill an argument.
+type Source = selected_text | selected_items(Text)
+
+fn source_of(kind: Kind) -> Source? {
+  match kind {
+    :text | :checked_text(_) | :integer(_, _) | :number(_, _) => :selected_text
+    :item(item_kind) | :items(item_kind) => :selected_items(item_kind)
+    :yes_no | :choice(_) => none
   }
 }

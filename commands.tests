@@ -30,3 +30,26 @@ test "a refusal names the command and the parameter" {
   failure = BadCommand { title: "Resize", flaw: :repeated_name("Width") }
   expect "{failure}" == "can't register Resize: it has two parameters named Width"
 }
+
+fn selected(name: Str, kind: Kind) -> Parameter { Parameter { name, kind, from_selection: true } }
+
+test "one selection can't fill two parameters" {
+  left = selected("Left", :item("file"))
+  register([left, Parameter { name: "Right", kind: :item("file") }])
+  register([left, selected("Right", :item("folder")), selected("Word", :text)])
+
+  expect register([left, selected("Right", :items("file"))]) fails BadCommand {
+    flaw: :shares_selection("Right"),
+    ..,
+  }
+
+  expect register([selected("Word", :text), selected("Line", :integer(1, 9))]) fails BadCommand {
+    flaw: :shares_selection("Line"),
+    ..,
+  }
+}
+
+test "a choice can't come from the selection" {
+  mode = selected("Mode", each(Kind.yes_no, Kind.choice(["fast"])))
+  expect register([mode]) fails BadCommand { flaw: :not_selectable("Mode"), .. }
+}

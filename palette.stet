@@ -6,6 +6,7 @@ pub module
 import ./arguments
 import ./commands
 import ./focus
+import ./selection
 
 pub type Item = arguments.Item
 pub type Kind = arguments.Kind
@@ -19,3 +20,4 @@ pub type Parameter = commands.Parameter
 pub type Registry<Action> = commands.Registry<Action>
 
 pub type Panel<Action> = focus.Panel<Action>
+pub type Selection = selection.Selection

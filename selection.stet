@@ -1,0 +1,36 @@
+// Decides which arguments are settled by what's selected.
+
+import ./arguments { Item, Value, distinct_items, fits }
+import ./commands { Parameter }
+
+pub data Selection { items: List<Item> = [], text: Text = "" }
+
+// Returns the argument if the selection leaves no doubt about it, or none if it has to be asked
+// for.
+internal fn Selection.settle(self, parameter: Parameter) -> Value? {
+  claim if result is some(value) { parameter.from_selection and fits(value, parameter.kind) }
+
+  // It never guesses among several items, or uses one that isn't selected.
+  claim if result is some(:item(chosen)) {
+    @items.has(chosen) and every item in @items { item.kind != chosen.kind or item.id == chosen.id }
+  }
+
+  if not parameter.from_selection { return none }
+
+  match parameter.kind {
+    :item(kind) => {
+      first = try @items.first_where(item => item.kind == kind)
+      if @items.any(item => item.kind == kind and item.id != first.id) { return none }
+      :item(first)
+    }
+    :items(kind) => {
+      items = distinct_items(@items, kind)
+      if items.is_empty() { none } else { :items(items) }
+    }
+    :text | :checked_text(_) | :integer(_, _) | :number(_, _) => {
+      if @text.is_empty() { return none }
+      parameter.kind.parse(@text) catch _ { return none }
+    }
+    :yes_no | :choice(_) => none
+  }
+}

@@ -1,0 +1,39 @@
+import ./arguments { Kind }
+
+const notes = Item { kind: "file", id: "1", label: "notes.md" }
+const plan = Item { kind: "file", id: "2", label: "plan.md" }
+const docs = Item { kind: "folder", id: "1", label: "docs" }
+
+fn wanting(kind: Kind) -> Parameter { Parameter { name: "It", kind, from_selection: true } }
+
+test "an item is settled when it's the only one of its kind" {
+  file = wanting(:item("file"))
+  expect Selection { items: [docs, notes] }.settle(file) == :item(notes)
+  expect Selection { items: [notes, notes] }.settle(file) == :item(notes)
+  expect Selection { items: [notes, plan] }.settle(file) is none
+  expect Selection { items: [docs] }.settle(file) is none
+}
+
+test "a list gets each selected item of its kind, once" {
+  files = wanting(:items("file"))
+  expect Selection { items: [plan, docs, notes, plan] }.settle(files) == :items([plan, notes])
+  expect Selection { items: [docs] }.settle(files) is none
+}
+
+test "selected text settles an argument only if it could have been typed there" {
+  line = wanting(:integer(1, 99))
+  expect Selection { text: "42\n" }.settle(line) == :integer(42)
+  expect Selection { text: each("", "100", "otter") }.settle(line) is none
+  expect Selection { text: "otter" }.settle(wanting(:text)) == :text("otter")
+}
+
+fn accept_anything(_text: Str) -> Text? { none }
+
+test "having no text selected doesn't answer with the empty text" {
+  expect Selection {}.settle(wanting(:checked_text(accept_anything))) is none
+}
+
+test "a parameter ignores the selection unless it asks for it" {
+  destination = Parameter { name: "Into", kind: :item("folder") }
+  expect Selection { items: [docs] }.settle(destination) is none
+}
