@@ -1,0 +1,86 @@
+// A line of text above the list that it filters, with one row highlighted. An entry is a position
+// in the whole list, and a row is a position among the entries that match.
+
+import unicode
+import extra/fuzzy
+
+pub data Row {
+  index: Size,  // Its position among all the rows that match, and not just those shown.
+  label: Text,
+  detail: Text,
+  matched: List<Size>,  // The byte offsets of the label's characters that the text matched.
+  is_highlighted: Bool,
+}
+
+internal type Picker {
+  labels: List<Text>,
+  details: List<Text>,
+  matches: List<Size>,  // The entry in each row.
+  highlight: Size = 0,
+  pub readonly text: Text = "",
+}
+
+// Lists a label and a detail for each entry.
+internal fn Picker.new(take entries: List<(Text, Text)>) -> Picker {
+  var picker = Picker { labels: [], details: [], matches: [] }
+  for entry, (label, detail) in take entries {
+    picker.labels.push(label)
+    picker.details.push(detail)
+    picker.matches.push(entry)
+  }
+
+  picker
+}
+
+internal fn Picker.row_count(self) -> Size { @matches.size }
+
+internal fn Picker.highlighted_row(self) -> Size? {
+  if @matches.is_empty() { none } else { @highlight }
+}
+
+internal fn Picker.highlighted_entry(self) -> Size? { @matches[try @highlighted_row()] }
+
+internal fn Picker.set_text(edit self, text: Str) {
+  // A text field may report the text that it was just given, which mustn't move the highlight.
+  if text == @text { return }
+
+  @matches = query_for(text).best_match_indexes(@labels, @labels.size)
+  @highlight = 0
+  @text = text
+}
+
+// Deletes what a person sees as the last character, such as a whole flag or an accented letter.
+internal fn Picker.delete_last(edit self) {
+  require not @text.is_empty()
+
+  @set_text(copy @text[..unicode.grapheme_start(@text, @text.size - 1)])
+}
+
+// Moves the highlight down, or up if the distance is negative, and wraps around at the ends.
+internal fn Picker.move_by(edit self, distance: i8) {
+  if @highlighted_row() is some(row) { @highlight = (row + distance).floor_mod(@matches.size) }
+}
+
+internal fn Picker.move_to(edit self, row: Int) {
+  if 0 <= row < @matches.size { @highlight = row }
+}
+
+internal fn Picker.rows(self, first: Size, count: Size) -> List<Row> {
+  query = query_for(@text)
+  var rows = List<Row>()
+  for index in first..min(first + count, @matches.size) {
+    entry = @matches[index]
+    rows.push(Row {
+      index,
+      label: @labels[entry],
+      detail: @details[entry],
+      matched: query.match_offsets(@labels[entry]),
+      is_highlighted: index == @highlight,
+    })
+  }
+
+  rows
+}
+
+// A capital would make the search respect case, and "Open File" would miss "Open file".
+fn query_for(text: Str) -> fuzzy.Query { fuzzy.query(unicode.lower(text)) }
