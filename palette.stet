@@ -6,6 +6,7 @@ pub module
 import ./arguments
 import ./commands
 import ./focus
+import ./invocation
 import ./selection
 
 pub type Item = arguments.Item
@@ -21,3 +22,5 @@ pub type Registry<Action> = commands.Registry<Action>
 
 pub type Panel<Action> = focus.Panel<Action>
 pub type Selection = selection.Selection
+
+pub type Invocation<Action> = invocation.Invocation<Action>

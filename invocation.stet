@@ -1,0 +1,106 @@
+// A command that's collecting its arguments, and the invocation that it becomes. Only this module
+// can make an Invocation, so code that's handed one needn't check it.
+
+import ./arguments { Item, Value, fits }
+import ./commands { Command, Parameter }
+import ./selection { Selection }
+
+pub type Invocation<Action: Owned + Key + Copy> {
+  pub readonly action: Action,
+  pub readonly panel: Text,  // The id of the panel that should handle it.
+  pub readonly parameters: List<Parameter>,
+  pub readonly values: List<Value>,
+}
+  claim is_complete(@values, @parameters)
+
+// Whether no argument is missing or wrongly typed.
+pub spec fn is_complete(values: [Value], parameters: [Parameter]) -> Bool {
+  values.size == parameters.size and every at, value in values { fits(value, parameters[at].kind) }
+}
+
+// These read an argument by its parameter's name. They panic if the command has no such parameter,
+// or declares it with another type, since that's a mistake in the app and not in what was typed.
+
+// Reads a :text or a :checked_text.
+pub fn Invocation.text(self, name: Str) -> Text {
+  :text(text) = @value(name) else panic("the argument isn't a text")
+  text
+}
+
+pub fn Invocation.integer(self, name: Str) -> Int {
+  :integer(integer) = @value(name) else panic("the argument isn't an integer")
+  integer
+}
+
+pub fn Invocation.number(self, name: Str) -> F64 {
+  :number(number) = @value(name) else panic("the argument isn't a number")
+  number
+}
+
+pub fn Invocation.yes_no(self, name: Str) -> Bool {
+  :yes_no(is_yes) = @value(name) else panic("the argument isn't a yes or a no")
+  is_yes
+}
+
+pub fn Invocation.choice(self, name: Str) -> Text {
+  :choice(option) = @value(name) else panic("the argument isn't a choice")
+  option
+}
+
+pub fn Invocation.item(self, name: Str) -> Item {
+  :item(item) = @value(name) else panic("the argument isn't one item")
+  item
+}
+
+pub fn Invocation.items(self, name: Str) -> List<Item> {
+  :items(items) = @value(name) else panic("the argument isn't a list of items")
+  items
+}
+
+fn Invocation.value(self, name: Str) -> read Value {
+  at = @parameters.find_where(parameter => parameter.name == name)
+    else panic("the command has no parameter of that name")
+  @values[at]
+}
+
+// A command with values for its first few parameters.
+internal type Draft<Action: Owned + Key + Copy> {
+  pub readonly command: Command<Action>,
+  pub readonly panel: Text,
+  pub readonly values: List<Value>,
+}
+  claim @values.size <= @command.parameters.size
+  claim every at, value in @values { fits(value, @command.parameters[at].kind) }
+
+internal fn Draft.new(take command: Command<Action>, take panel: Text) -> Draft<Action> {
+  Draft { command, panel, values: [] }
+}
+
+// Returns the first parameter that has no value yet.
+internal fn Draft.pending(self) -> read Parameter? { @command.parameters.get(@values.size) }
+
+internal fn Draft.supply(edit self, take value: Value) {
+  proved require @pending() is some(parameter) and fits(value, parameter.kind)
+
+  @values.push(value)
+}
+
+// Supplies arguments from the selection, up to the first one that has to be asked for.
+internal fn Draft.fill_from(edit self, selection: Selection) {
+  while @pending() is some(parameter) and selection.settle(parameter) is some(value) {
+    decreases @command.parameters.size - @values.size
+
+    @supply(value)
+  }
+}
+
+internal fn Draft.finish(take self) -> Invocation<Action> {
+  proved require @pending() is none
+
+  Invocation {
+    action: @command.action,
+    panel: @panel,
+    parameters: @command.parameters,
+    values: @values,
+  }
+}
