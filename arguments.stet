@@ -47,6 +47,22 @@ pub type Value =
   | item(Item)
   | items(List<Item>)
 
+// Returns the value as a person would read it.
+pub fn Value.label(self) -> Text {
+  match self {
+    :text(text) | :choice(text) => text
+    :integer(integer) => "{integer}"
+    :number(number) => "{number}"
+    :yes_no(is_yes) => if is_yes { "Yes" } else { "No" }
+    :item(item) => item.label
+    :items(items) => items.map(item => item.label).join(", ")
+  }
+}
+
+internal fn Value.detail(self) -> Text {
+  if self is :item(item) | :items([item]) { item.detail } else { "" }
+}
+
 // Why Enter wasn't accepted.
 pub type Refusal =
   | needs_text

@@ -7,7 +7,9 @@ import ./arguments
 import ./commands
 import ./focus
 import ./invocation
+import ./prompt
 import ./selection
+import ./session
 
 pub type Item = arguments.Item
 pub type Kind = arguments.Kind
@@ -20,7 +22,10 @@ pub type Flaw = commands.Flaw
 pub type Parameter = commands.Parameter
 pub type Registry<Action> = commands.Registry<Action>
 
+pub type Context<Action> = prompt.Context<Action>
 pub type Panel<Action> = focus.Panel<Action>
 pub type Selection = selection.Selection
 
+pub type Session<Action> = session.Session<Action>
+pub type Input = session.Input
 pub type Invocation<Action> = invocation.Invocation<Action>

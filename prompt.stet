@@ -1,0 +1,87 @@
+// One question that the box asks, along with everything that's been done to answer it.
+
+import ./arguments { Item, Kind, Refusal, Value, distinct_items, fits }
+import ./commands { Parameter, Registry }
+import ./focus { Panel, find_handler }
+import ./invocation { Draft }
+import ./picker { Picker }
+import ./selection { Selection }
+
+// How things stood in the app when the box opened.
+pub data Context<Action: Owned + Key + Copy> {
+  focus_chain: List<Panel<Action>>,  // The focused panel first, and then each of its ancestors.
+  selection: Selection = Selection {},
+  items: List<Item> = [],  // What an item prompt lists, after those that are selected.
+}
+
+// Each list has what the picker's entries stand for, in the same order.
+internal type Question<Action: Owned + Key + Copy> =
+  | which_command(List<Draft<Action>>)
+  | next_argument(Draft<Action>, List<Value>)
+
+internal data Prompt<Action: Owned + Key + Copy> { question: Question<Action>, picker: Picker }
+
+// Lists the commands that some panel would handle.
+internal fn Prompt.for_command(
+  registry: Registry<Action>,
+  chain: [Panel<Action>],
+) -> Prompt<Action> {
+  var drafts = List<Draft<Action>>(), entries = List<(Text, Text)>()
+  for _, command in registry.commands {
+    depth = find_handler(chain, command.action) else continue
+    drafts.push(Draft.new(command, chain[depth].id))
+    entries.push((command.title, chain[depth].title))
+  }
+
+  Prompt { question: :which_command(drafts), picker: Picker.new(entries) }
+}
+
+internal fn Prompt.for_argument(
+  take draft: Draft<Action>,
+  context: Context<Action>,
+) -> Prompt<Action> {
+  parameter = draft.pending() else panic("a complete command needs no prompt")
+  options = options_for(parameter.kind, context.selection.items, context.items)
+  picker = Picker.new(options.map(option => (option.label(), option.detail())))
+  Prompt { question: :next_argument(draft, options), picker }
+}
+
+fn options_for(kind: Kind, selected: [Item], others: [Item]) -> List<Value> {
+  match kind {
+    :text | :checked_text(_) | :integer(_, _) | :number(_, _) => []
+    :yes_no => [:yes_no(true), :yes_no(false)]
+    :choice(options) => options.map(option => Value.choice(option))
+    :item(wanted) => distinct_items(selected + others, wanted).map(item => Value.item(item))
+    :items(wanted) => distinct_items(selected + others, wanted).map(item => Value.items([item]))
+  }
+}
+
+// Returns what's being asked for, or none if that's the command itself.
+internal fn Prompt.parameter(self) -> read Parameter? {
+  :next_argument(draft, _) = @question else return none
+  draft.pending()
+}
+
+// Returns the command as it stands with this prompt's answer.
+internal fn Prompt.answer(self) -> Draft<Action> fails Refusal {
+  match @question {
+    :which_command(drafts) => drafts[picked_entry(@picker)]
+    :next_argument(draft, options) => {
+      parameter = draft.pending() else panic("a complete command has no prompt")
+      var answered = copy draft
+      answered.supply(read_value(parameter.kind, options, @picker))
+      answered
+    }
+  }
+}
+
+fn read_value(kind: Kind, options: [Value], picker: Picker) -> Value fails Refusal {
+  match kind {
+    :text | :checked_text(_) | :integer(_, _) | :number(_, _) => kind.parse(picker.text)
+    :yes_no | :choice(_) | :item(_) | :items(_) => options[picked_entry(picker)]
+  }
+}
+
+fn picked_entry(picker: Picker) -> Size fails Refusal {
+  picker.highlighted_entry() else fail :needs_row
+}

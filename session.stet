@@ -1,0 +1,63 @@
+// One opening of the box, from the first key to an invocation or Escape.
+
+import ./arguments { Refusal }
+import ./commands { Registry }
+import ./invocation { Invocation }
+import ./prompt { Context, Prompt }
+
+pub type Input =
+  | insert(Text)    // Adds to the end of the text.
+  | set_text(Text)  // Replaces it, for an app whose own text field does the editing.
+  | backspace
+  | up
+  | down
+  | highlight(Int)  // Goes to the row with this index, if there is one.
+  | enter
+  | escape
+
+pub type Session<Action: Owned + Key + Copy> {
+  context: Context<Action>,
+  prompt: Prompt<Action>,
+  refusal: Refusal? = none,
+  pub readonly is_open: Bool = true,
+}
+
+// Opens the box. The session keeps the context, so it doesn't matter where the focus goes next.
+pub fn Session.open(registry: Registry<Action>, take context: Context<Action>) -> Session<Action> {
+  Session { prompt: Prompt.for_command(registry, context.focus_chain), context }
+}
+
+// Takes one input. Returns the invocation if that completed it, which closes the session.
+pub fn Session.handle(edit self, input: Input) -> Invocation<Action>? {
+  if not @is_open { return none }
+
+  @refusal = none
+  match input {
+    :insert(text) => @prompt.picker.set_text(@prompt.picker.text + text)
+    :set_text(text) => @prompt.picker.set_text(text)
+    :backspace => if not @prompt.picker.text.is_empty() { @prompt.picker.delete_last() }
+    :up => @prompt.picker.move_by(-1)
+    :down => @prompt.picker.move_by(1)
+    :highlight(row) => @prompt.picker.move_to(row)
+    :enter => return @step_forward()
+    :escape => @is_open = false
+  }
+
+  none
+}
+
+fn Session.step_forward(edit self) -> Invocation<Action>? {
+  var draft = @prompt.answer() catch refusal {
+    @refusal = refusal
+    return none
+  }
+
+  draft.fill_from(@context.selection)
+  if draft.pending() is none {
+    @is_open = false
+    return draft.finish()
+  }
+
+  @prompt = Prompt.for_argument(draft, @context)
+  none
+}

@@ -1,0 +1,49 @@
+import ./sample { after, art, docs, logo, notes, plan }
+import ./selection { Selection }
+
+test "a command goes to the focused panel, even if the focus then moves" {
+  var context = sample.context()
+  var session = Session.open(sample.registry(), context)
+  context.focus_chain.reverse()
+  var later = Session.open(sample.registry(), context)
+
+  issued = try session.handle(:enter)
+  expect issued.action == :close and issued.panel == "editor" and issued.values.is_empty()
+  expect later.handle(:enter)?.panel == "window"
+}
+
+test "arguments are asked for one at a time" {
+  var session = after([:insert("ind"), :enter, :down, :enter, :insert("4"), :enter, :insert("n")])
+  issued = try session.handle(:enter)
+  expect issued.values == [:choice("Spaces"), :integer(4), :yes_no(false)]
+}
+
+test "what the selection settles isn't asked for" {
+  var session = after([:insert("rename"), :enter, :insert("todo.md")], Selection { items: [plan] })
+  issued = try session.handle(:enter)
+  expect issued.panel == "window" and issued.values == [:item(plan), :text("todo.md")]
+}
+
+test "a selected folder doesn't become the destination unasked" {
+  var session = after([:insert("move"), :enter, :down], Selection { items: [notes, docs, logo] })
+  expect (try session.handle(:enter)).values == [:items([notes, logo]), :item(art)]
+}
+
+test "a bad answer is refused until it's mended" {
+  var session = after([:insert("ind"), :enter, :enter, :insert("44"), :enter, :enter])
+  expect session.refusal == :needs_integer(1, 8)
+
+  expect session.handle(:backspace) is none and session.refusal is none
+  expect session.handle(:enter) is none
+  expect (try session.handle(:enter)).integer("Width") == 4
+}
+
+test "a command that no panel offers can't be issued" {
+  expect after([:insert("print"), :enter]).refusal == :needs_row
+}
+
+test "nothing is issued after an invocation or Escape" {
+  var session = after([])
+  _ = session.handle(each(Input.enter, Input.escape))
+  expect not session.is_open and session.handle(:enter) is none
+}
