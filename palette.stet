@@ -7,6 +7,7 @@ import ./arguments
 import ./commands
 import ./focus
 import ./invocation
+import ./picker
 import ./prompt
 import ./selection
 import ./session
@@ -29,3 +30,6 @@ pub type Selection = selection.Selection
 pub type Session<Action> = session.Session<Action>
 pub type Input = session.Input
 pub type Invocation<Action> = invocation.Invocation<Action>
+pub type View = session.View
+pub type PageSize = session.PageSize
+pub type Row = picker.Row

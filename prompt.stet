@@ -62,6 +62,11 @@ internal fn Prompt.parameter(self) -> read Parameter? {
   draft.pending()
 }
 
+internal fn Prompt.trail(self) -> List<Text> {
+  :next_argument(draft, _) = @question else return []
+  [draft.command.title] + draft.values.map(value => value.label())
+}
+
 // Returns the command as it stands with this prompt's answer.
 internal fn Prompt.answer(self) -> Draft<Action> fails Refusal {
   match @question {

@@ -1,8 +1,9 @@
 // One opening of the box, from the first key to an invocation or Escape.
 
 import ./arguments { Refusal }
-import ./commands { Registry }
+import ./commands { Parameter, Registry }
 import ./invocation { Invocation }
+import ./picker { Row }
 import ./prompt { Context, Prompt }
 
 pub type Input =
@@ -60,4 +61,37 @@ fn Session.step_forward(edit self) -> Invocation<Action>? {
 
   @prompt = Prompt.for_argument(draft, @context)
   none
+}
+
+// What to draw.
+pub data View {
+  trail: List<Text>,      // The chosen command's title, and then its arguments so far.
+  parameter: Parameter?,  // What's being asked for, or none while commands are being searched.
+  text: Text,
+  rows: List<Row>,
+  row_count: Size,     // How many match, on all pages.
+  highlighted: Size?,  // The highlighted row's index.
+  refusal: Refusal?,   // Why the last input, an Enter, wasn't accepted.
+}
+
+pub type PageSize = Size where it >= 1
+
+// Returns what to draw, with the page of rows that has the highlight.
+pub fn Session.view(self, page_size: PageSize) -> View {
+  picker = @prompt.picker
+  highlighted = picker.highlighted_row()
+  View {
+    trail: @prompt.trail(),
+    parameter: @prompt.parameter(),
+    text: picker.text,
+    rows: if highlighted is some(row) { picker.rows(row - row % page_size, page_size) } else { [] },
+    row_count: picker.row_count(),
+    highlighted,
+    refusal: @refusal,
+  }
+}
+
+// Returns up to `count` rows from the index `first` on, for a list that does its own scrolling.
+pub fn Session.rows(self, first: Size, count: Size) -> List<Row> {
+  @prompt.picker.rows(first, count)
 }

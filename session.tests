@@ -47,3 +47,33 @@ test "nothing is issued after an invocation or Escape" {
   _ = session.handle(each(Input.enter, Input.escape))
   expect not session.is_open and session.handle(:enter) is none
 }
+
+fn lines(rows: [Row]) -> List<Text> {
+  rows.map(row => "{if row.is_highlighted { ">" } else { "" }}{row.label} ({row.detail})")
+}
+
+test "each offered command is shown once, with who would handle it" {
+  view = after([]).view(9)
+  expect view.trail.is_empty() and view.parameter is none
+  expect lines(view.rows)
+    == [">Close (Editor)", "Rename file (Window)", "Move files (Window)", "Indent (Editor)"]
+}
+
+test "the page follows the highlight" {
+  session = after([:up])
+  view = session.view(3)
+  expect lines(view.rows) == [">Indent (Editor)"]
+  expect view.row_count == 4 and view.highlighted == 3 and view.rows[0].index == 3
+  expect lines(session.rows(2, 9)) == ["Move files (Window)", ">Indent (Editor)"]
+}
+
+test "a prompt shows what has been decided, and what's asked" {
+  view = after([:insert("rename"), :enter, :insert("to")], Selection { items: [plan] }).view(9)
+  expect view.trail == ["Rename file", "plan.md"] and view.parameter?.name == "Name"
+  expect view.text == "to" and view.rows.is_empty() and view.highlighted is none
+}
+
+test "if several items are selected, they're listed first" {
+  view = after([:insert("rename"), :enter], Selection { items: [logo, plan] }).view(9)
+  expect lines(view.rows) == [">logo.png (art)", "plan.md (docs)", "notes.md (docs)"]
+}
