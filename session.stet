@@ -9,7 +9,8 @@ import ./prompt { Context, Prompt }
 pub type Input =
   | insert(Text)    // Adds to the end of the text.
   | set_text(Text)  // Replaces it, for an app whose own text field does the editing.
-  | backspace
+  | backspace       // Deletes the last character, or steps back if there's no text.
+  | back            // Steps back to the previous prompt, if there is one.
   | up
   | down
   | highlight(Int)  // Goes to the row with this index, if there is one.
@@ -19,6 +20,7 @@ pub type Input =
 pub type Session<Action: Owned + Key + Copy> {
   context: Context<Action>,
   prompt: Prompt<Action>,
+  earlier: List<Prompt<Action>> = [],  // The prompts that led here, each just as it was left.
   refusal: Refusal? = none,
   pub readonly is_open: Bool = true,
 }
@@ -36,7 +38,12 @@ pub fn Session.handle(edit self, input: Input) -> Invocation<Action>? {
   match input {
     :insert(text) => @prompt.picker.set_text(@prompt.picker.text + text)
     :set_text(text) => @prompt.picker.set_text(text)
-    :backspace => if not @prompt.picker.text.is_empty() { @prompt.picker.delete_last() }
+    :backspace => if @prompt.picker.text.is_empty() {
+      @step_back()
+    } else {
+      @prompt.picker.delete_last()
+    }
+    :back => @step_back()
     :up => @prompt.picker.move_by(-1)
     :down => @prompt.picker.move_by(1)
     :highlight(row) => @prompt.picker.move_to(row)
@@ -59,8 +66,13 @@ fn Session.step_forward(edit self) -> Invocation<Action>? {
     return draft.finish()
   }
 
-  @prompt = Prompt.for_argument(draft, @context)
+  next = Prompt.for_argument(draft, @context)
+  @earlier.push(replace(edit @prompt, next))
   none
+}
+
+fn Session.step_back(edit self) {
+  if @earlier.pop() is some(previous) { @prompt = previous }
 }
 
 // What to draw.

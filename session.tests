@@ -77,3 +77,49 @@ test "if several items are selected, they're listed first" {
   view = after([:insert("rename"), :enter], Selection { items: [logo, plan] }).view(9)
   expect lines(view.rows) == [">logo.png (art)", "plan.md (docs)", "notes.md (docs)"]
 }
+
+test "stepping back restores each prompt's text and highlighted row" {
+  var session = after([:insert("file"), :down])
+  commands = session.view(9)
+  expect lines(commands.rows) == ["Move files (Window)", ">Rename file (Window)"]
+
+  for input in [Input.enter, :insert("md"), :down] { _ = session.handle(input) }
+  files = session.view(9)
+  expect files.text == "md" and files.highlighted == 1
+
+  for input in [Input.enter, :backspace] { _ = session.handle(input) }
+  expect session.view(9) == files
+
+  _ = session.handle(:back)
+  expect session.view(9) == commands
+}
+
+test "Backspace empties the text before it steps back" {
+  view = after([:insert("ind"), :enter, :insert("t"), :backspace]).view(9)
+  expect view.parameter?.name == "With" and view.text == ""
+}
+
+test "stepping back passes over what the selection settled" {
+  view = after([:insert("ind"), :enter, :down, :enter, :backspace], Selection { text: "4" }).view(9)
+  expect view.parameter?.name == "With" and view.trail == ["Indent"] and view.highlighted == 1
+}
+
+test "an answer that's changed after stepping back replaces the old one" {
+  var session = after([
+    :insert("ind"),
+    :enter,
+    :enter,
+    :insert("4"),
+    :enter,
+    :backspace,
+    :backspace,
+    :insert("2"),
+    :enter,
+  ])
+  expect (try session.handle(:enter)).values == [:choice("Tabs"), :integer(2), :yes_no(true)]
+}
+
+test "stepping back from the list of commands does nothing" {
+  session = after([:down, each(Input.back, Input.backspace)])
+  expect session.is_open and session.view(9) == after([:down]).view(9)
+}
