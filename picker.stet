@@ -10,6 +10,7 @@ pub data Row {
   detail: Text,
   matched: List<Size>,  // The byte offsets of the label's characters that the text matched.
   is_highlighted: Bool,
+  is_marked: Bool,
 }
 
 internal type Picker {
@@ -18,6 +19,7 @@ internal type Picker {
   matches: List<Size>,  // The entry in each row.
   highlight: Size = 0,
   pub readonly text: Text = "",
+  pub readonly marked: List<Size> = [],  // Entries, in the order they were marked.
 }
 
 // Lists a label and a detail for each entry.
@@ -65,6 +67,11 @@ internal fn Picker.move_to(edit self, row: Int) {
   if 0 <= row < @matches.size { @highlight = row }
 }
 
+internal fn Picker.toggle_mark(edit self) {
+  entry = @highlighted_entry() else return
+  if @marked.find(entry) is some(at) { _ = @marked.remove(at) } else { @marked.push(entry) }
+}
+
 internal fn Picker.rows(self, first: Size, count: Size) -> List<Row> {
   query = query_for(@text)
   var rows = List<Row>()
@@ -76,6 +83,7 @@ internal fn Picker.rows(self, first: Size, count: Size) -> List<Row> {
       detail: @details[entry],
       matched: query.match_offsets(@labels[entry]),
       is_highlighted: index == @highlight,
+      is_marked: @marked.has(entry),
     })
   }
 

@@ -62,6 +62,10 @@ internal fn Prompt.parameter(self) -> read Parameter? {
   draft.pending()
 }
 
+internal fn Prompt.takes_several(self) -> Bool {
+  @parameter() is some(parameter) and parameter.kind is :items(_)
+}
+
 internal fn Prompt.trail(self) -> List<Text> {
   :next_argument(draft, _) = @question else return []
   [draft.command.title] + draft.values.map(value => value.label())
@@ -83,8 +87,15 @@ internal fn Prompt.answer(self) -> Draft<Action> fails Refusal {
 fn read_value(kind: Kind, options: [Value], picker: Picker) -> Value fails Refusal {
   match kind {
     :text | :checked_text(_) | :integer(_, _) | :number(_, _) => kind.parse(picker.text)
-    :yes_no | :choice(_) | :item(_) | :items(_) => options[picked_entry(picker)]
+    :yes_no | :choice(_) | :item(_) => options[picked_entry(picker)]
+    :items(_) if picker.marked.is_empty() => options[picked_entry(picker)]
+    :items(_) => :items(picker.marked.map(entry => sole_item(options[entry])))
   }
+}
+
+fn sole_item(option: Value) -> Item {
+  :items([item]) = option else panic("each row of a prompt for items holds one")
+  item
 }
 
 fn picked_entry(picker: Picker) -> Size fails Refusal {

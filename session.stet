@@ -14,6 +14,7 @@ pub type Input =
   | up
   | down
   | highlight(Int)  // Goes to the row with this index, if there is one.
+  | toggle          // Marks or unmarks the highlighted row, in a prompt for several items.
   | enter
   | escape
 
@@ -47,6 +48,7 @@ pub fn Session.handle(edit self, input: Input) -> Invocation<Action>? {
     :up => @prompt.picker.move_by(-1)
     :down => @prompt.picker.move_by(1)
     :highlight(row) => @prompt.picker.move_to(row)
+    :toggle => if @prompt.takes_several() { @prompt.picker.toggle_mark() }
     :enter => return @step_forward()
     :escape => @is_open = false
   }

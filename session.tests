@@ -123,3 +123,32 @@ test "stepping back from the list of commands does nothing" {
   session = after([:down, each(Input.back, Input.backspace)])
   expect session.is_open and session.view(9) == after([:down]).view(9)
 }
+
+test "marked items are issued in the order they were marked, even if the search hides them" {
+  var session = after([
+    :insert("move"),
+    :enter,
+    :up,
+    :toggle,
+    :insert("notes"),
+    :toggle,
+    :insert("zzz"),
+    :enter,
+  ])
+  expect (try session.handle(:enter)).items("Files") == [logo, notes]
+}
+
+test "with nothing marked, Enter takes the highlighted item" {
+  var session = after([:insert("move"), :enter, :toggle, :toggle, :down, :enter])
+  expect (try session.handle(:enter)).items("Files") == [plan]
+}
+
+test "stepping back restores the marks" {
+  view = after([:insert("move"), :enter, :toggle, :up, :toggle, :enter, :backspace]).view(9)
+  expect view.rows.map(row => row.is_marked) == [true, false, true]
+}
+
+test "only a prompt for several items has marks" {
+  expect not after([:toggle]).view(9).rows[0].is_marked
+  expect not after([:insert("rename"), :enter, :toggle]).view(9).rows[0].is_marked
+}
