@@ -1,0 +1,258 @@
+// Runs random apps and keys through a Session, and through a plain model of the rules that calls
+// none of the package's code. Every label is one letter, so all matches tie and keep their order.
+
+import palette {
+  Command, Context, Input, Item, Kind, Panel, Parameter, Registry, Selection, Session, Value,
+}
+import random
+
+type Screen {
+  command: Size? = none,
+  values: List<Value> = [],
+  text: Text = "",
+  row: Int = 0,
+  marked: List<Item> = [],
+}
+
+type Pick = command(Size) | value(Value) | one_of_several(Item)
+type Line { label: Text, detail: Text = "", pick: Pick }
+type Issued { action: Int, panel: Text, values: List<Value> }
+
+type Model {
+  commands: List<Command<Int>>,  // A command's action is its position here.
+  context: Context<Int>,
+  screen: Screen = Screen {},
+  past: List<Screen> = [],
+  is_open: Bool = true,
+}
+
+fn Model.handler(self, action: Int) -> Panel<Int>? {
+  @context.focus_chain.filter(panel => panel.offers.has(action)).first()
+}
+
+fn Model.asked(self, screen: Screen) -> Parameter? {
+  @commands[try screen.command].parameters.get(screen.values.size)
+}
+
+fn of_kind(items: [Item], kind: Str) -> List<Item> {
+  var found = List<Item>()
+  for item in items {
+    if item.kind == kind and not found.has(item) { found.push(item) }
+  }
+
+  found
+}
+
+fn Model.all_lines(self) -> List<Line> {
+  parameter = @asked(@screen) else return @commands.filter_map(command => {
+    panel = try @handler(command.action)
+    Line { label: command.title, detail: panel.title, pick: :command(command.action) }
+  })
+
+  items = @context.selection.items + @context.items
+  match parameter.kind {
+    :yes_no => [
+      Line { label: "Yes", pick: :value(:yes_no(true)) },
+      Line { label: "No", pick: :value(:yes_no(false)) },
+    ]
+    :choice(labels) => labels.map(label => Line { label, pick: :value(:choice(label)) })
+    :item(kind) => of_kind(items, kind).map(item => line_for(item, :value(:item(item))))
+    :items(kind) => of_kind(items, kind).map(item => line_for(item, :one_of_several(item)))
+    else => []
+  }
+}
+
+fn line_for(item: Item, pick: Pick) -> Line {
+  Line { label: item.label, detail: item.detail, pick }
+}
+
+fn Model.lines(self) -> List<Line> {
+  @all_lines().filter(line => @screen.text == "" or @screen.text == line.label)
+}
+
+fn typed_value(kind: Kind, text: Str) -> Value? {
+  match kind {
+    :text if text != "" => :text(text)
+    :checked_text(_) if text != "a" => :text(text)
+    :integer(low, high) if text.to_int() is some(n) and low <= n <= high => :integer(n)
+    :number(low, high) if text.to_float() is some(x) and low <= x <= high => :number(x)
+    else => none
+  }
+}
+
+fn selected_value(parameter: Parameter, selection: Selection) -> Value? {
+  if not parameter.from_selection { return none }
+
+  match parameter.kind {
+    :item(kind) if of_kind(selection.items, kind) is [only] => :item(only)
+    :items(kind) if selection.items.any(item => item.kind == kind) =>
+      :items(of_kind(selection.items, kind))
+    else => if selection.text == "" { none } else { typed_value(parameter.kind, selection.text) }
+  }
+}
+
+fn Model.enter(edit self) -> Issued? {
+  var next = Screen { command: @screen.command, values: @screen.values }
+  if not @screen.marked.is_empty() {
+    next.values.push(:items(@screen.marked))
+  } else if @lines().get(@screen.row) is some(line) {
+    match line.pick {
+      :command(command) => next.command = command
+      :value(value) => next.values.push(value)
+      :one_of_several(item) => next.values.push(:items([item]))
+    }
+  } else {
+    next.values.push(try typed_value((try @asked(@screen)).kind, @screen.text))
+  }
+
+  while @asked(next) is some(parameter) {
+    value = selected_value(parameter, @context.selection) else {
+      @past.push(replace(edit @screen, next))
+      return none
+    }
+
+    next.values.push(value)
+  }
+
+  @is_open = false
+  action = try next.command
+  Issued { action, panel: (try @handler(action)).id, values: next.values }
+}
+
+fn Model.retype(edit self, take text: Text) {
+  if text != @screen.text { @screen = Screen { ..@screen, text, row: 0 } }
+}
+
+fn Model.handle(edit self, input: Input) -> Issued? {
+  if not @is_open { return none }
+
+  lines = @lines()
+  last = max(lines.size - 1, 0)
+  match input {
+    :insert(text) => @retype(@screen.text + text)
+    :set_text(text) => @retype(text)
+    :backspace if @screen.text != "" => @retype(copy @screen.text[..@screen.text.size - 1])
+    :backspace | :back => if @past.pop() is some(screen) { @screen = screen }
+    :up => @screen.row = if @screen.row == 0 { last } else { @screen.row - 1 }
+    :down => @screen.row = if @screen.row == last { 0 } else { @screen.row + 1 }
+    :highlight(row) => if lines.get(row) is not none { @screen.row = row }
+    :toggle => if lines.get(@screen.row)?.pick is some(:one_of_several(item)) {
+      if @screen.marked.has(item) {
+        @screen.marked.retain(other => other != item)
+      } else {
+        @screen.marked.push(item)
+      }
+    }
+    :enter => return @enter()
+    :escape => @is_open = false
+  }
+
+  none
+}
+
+fn expect_same_view(session: Session<Int>, model: Model) {
+  view = session.view(99)
+  lines = model.lines()
+  expect session.is_open == model.is_open and view.text == model.screen.text
+  expect view.parameter == model.asked(model.screen) and view.rows.size == lines.size
+
+  for at, line in lines {
+    row = view.rows[at]
+    expect row.label == line.label and row.detail == line.detail
+    expect row.is_highlighted == (at == model.screen.row)
+    expect row.is_marked == (line.pick is :one_of_several(item) and model.screen.marked.has(item))
+  }
+}
+
+fn one_of<T: Copy>(edit rng: random.Rng, choices: [T]) -> T { choices[rng.below(choices.size)] }
+
+fn some_of<T: Copy + Owned>(edit rng: random.Rng, choices: [T]) -> List<T> {
+  count = rng.below(choices.size + 1)
+  List.filled_by(count, _ => one_of(edit rng, choices))
+}
+
+fn complain_of_a(text: Str) -> Text? {
+  if text == "a" { "Not a" } else { none }
+}
+
+fn random_command(edit rng: random.Rng, action: Int) -> Command<Int> {
+  kinds: List<Kind> = [
+    :text,
+    :checked_text(complain_of_a),
+    :integer(1, 7),
+    :number(2.0, 20.0),
+    :yes_no,
+    :choice(["a", "b"]),
+    :item("file"),
+    :item("user"),
+    :items("file"),
+    :items("user"),
+  ]
+
+  count = rng.below(4)
+  parameters = List.filled_by(count, at => Parameter {
+    name: "{at}",
+    kind: one_of(edit rng, kinds),
+    from_selection: rng.below(3) == 0,
+  })
+
+  Command { action, title: one_of(edit rng, ["a", "b"]), parameters }
+}
+
+fn random_context(edit rng: random.Rng, actions: [Int]) -> Context<Int> {
+  things = [
+    Item { kind: "file", id: "1", label: "a", detail: "docs" },
+    Item { kind: "file", id: "2", label: "b" },
+    Item { kind: "file", id: "3", label: "a", detail: "art" },
+    Item { kind: "user", id: "1", label: "b" },
+    Item { kind: "user", id: "2", label: "b", detail: "admin" },
+  ]
+
+  depth = rng.below(5)
+  focus_chain = List.filled_by(depth, at => Panel<Int> {
+    id: "{at}",
+    title: "Panel {at}",
+    offers: some_of(edit rng, actions),
+  })
+
+  selection = Selection { items: some_of(edit rng, things), text: one_of(edit rng, ["", "a", "7"]) }
+  Context { focus_chain, selection, items: some_of(edit rng, things) }
+}
+
+fn random_input(edit rng: random.Rng) -> Input {
+  text = one_of(edit rng, ["", "a", "b", "1", "7"])
+  match rng.below(100) {
+    0 => :escape
+    1..=30 => :enter
+    31..=50 => :set_text(text)
+    51..=55 => :insert(text)
+    56..=60 => :highlight(rng.below(5) - 1)
+    else => one_of(edit rng, [Input.backspace, :back, :up, :down, :toggle, :toggle])
+  }
+}
+
+test "a session shows and issues what the model does" {
+  var rng = random.new(1), long_invocations = 0
+  for _ in 0..3000 {
+    var registry = Registry<Int>.new(), commands = List<Command<Int>>()
+    while commands.size < 4 {
+      command = random_command(edit rng, commands.size)
+      registry.add(command) catch _ { continue }
+      commands.push(command)
+    }
+
+    context = random_context(edit rng, [0, 1, 2, 3, 4])
+    var session = Session.open(registry, context), model = Model { commands, context }
+    for _ in 0..50 {
+      input = random_input(edit rng)
+      issued = session.handle(input)
+        .map(it => Issued { action: it.action, panel: it.panel, values: it.values })
+      expect issued == model.handle(input)
+      expect_same_view(session, model)
+      if issued?.values.size == 3 { long_invocations += 1 }
+    }
+  }
+
+  // The comparison would show little if random keys seldom got through the prompts.
+  expect long_invocations >= 100
+}
