@@ -19,7 +19,14 @@ internal type Question<Action: Owned + Key + Copy> =
   | which_command(List<Draft<Action>>)
   | next_argument(Draft<Action>, List<Value>)
 
-internal data Prompt<Action: Owned + Key + Copy> { question: Question<Action>, picker: Picker }
+internal type Prompt<Action: Owned + Key + Copy> {
+  pub readonly question: Question<Action>,
+  pub picker: Picker,
+}
+  // Whichever row is picked, it's a valid answer.
+  claim if @question is :next_argument(draft, options) {
+    draft.pending() is some(parameter) and every option in options { fits(option, parameter.kind) }
+  }
 
 // Lists the commands that some panel would handle.
 internal fn Prompt.for_command(
@@ -47,6 +54,8 @@ internal fn Prompt.for_argument(
 }
 
 fn options_for(kind: Kind, selected: [Item], others: [Item]) -> List<Value> {
+  claim every option in result { fits(option, kind) }
+
   match kind {
     :text | :checked_text(_) | :integer(_, _) | :number(_, _) => []
     :yes_no => [:yes_no(true), :yes_no(false)]
