@@ -43,6 +43,7 @@ pub BadCommand is Shown {
 pub type Registry<Action: Owned + Key + Copy> {
   pub readonly commands: Map<Action, Command<Action>>,
 }
+  claim every action, command in @commands { command.action == action }
 
 pub fn Registry.new() -> Registry<Action> { Registry { commands: Map() } }
 

@@ -19,6 +19,16 @@ pub spec fn is_nearest_willing<Action: Owned + Key + Copy>(
     and every nearer in 0..depth { not chain[nearer].offers.has(action) }
 }
 
+pub spec fn goes_to<Action: Owned + Key + Copy>(
+  chain: [Panel<Action>],
+  action: Action,
+  panel_id: Str,
+) -> Bool {
+  any depth, panel in chain {
+    panel.id == panel_id and is_nearest_willing(chain, action, depth)
+  }
+}
+
 // Returns the position in the chain of the panel that would handle the action.
 internal fn find_handler<Action: Owned + Key + Copy>(
   chain: [Panel<Action>],

@@ -2,7 +2,7 @@
 
 import ./arguments { Item, Kind, Refusal, Value, distinct_items, fits }
 import ./commands { Parameter, Registry }
-import ./focus { Panel, find_handler }
+import ./focus { Panel, find_handler, goes_to }
 import ./invocation { Draft }
 import ./picker { Picker }
 import ./selection { Selection }
@@ -33,6 +33,8 @@ internal fn Prompt.for_command(
   registry: Registry<Action>,
   chain: [Panel<Action>],
 ) -> Prompt<Action> {
+  claim result.comes_from(registry, chain)
+
   var drafts = List<Draft<Action>>(), entries = List<(Text, Text)>()
   for _, command in registry.commands {
     depth = find_handler(chain, command.action) else continue
@@ -109,4 +111,25 @@ fn sole_item(option: Value) -> Item {
 
 fn picked_entry(picker: Picker) -> Size fails Refusal {
   picker.highlighted_entry() else fail :needs_row
+}
+
+// Whether each command that this prompt can lead to is as registered, and is going to its handler.
+internal spec fn Prompt.comes_from(
+  self,
+  registry: Registry<Action>,
+  chain: [Panel<Action>],
+) -> Bool {
+  match @question {
+    :which_command(drafts) => every draft in drafts { is_routed(draft, registry, chain) }
+    :next_argument(draft, _) => is_routed(draft, registry, chain)
+  }
+}
+
+spec fn is_routed<Action: Owned + Key + Copy>(
+  draft: Draft<Action>,
+  registry: Registry<Action>,
+  chain: [Panel<Action>],
+) -> Bool {
+  identical(registry.commands.get(draft.command.action), some(draft.command))
+    and goes_to(chain, draft.command.action, draft.panel)
 }

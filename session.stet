@@ -2,7 +2,8 @@
 
 import ./arguments { Refusal }
 import ./commands { Parameter, Registry }
-import ./invocation { Invocation }
+import ./focus { goes_to }
+import ./invocation { Invocation, is_complete }
 import ./picker { Row }
 import ./prompt { Context, Prompt }
 
@@ -19,20 +20,39 @@ pub type Input =
   | escape
 
 pub type Session<Action: Owned + Key + Copy> {
-  context: Context<Action>,
+  pub readonly registry: ProofOnly<Registry<Action>>,
+  pub readonly context: Context<Action>,
   prompt: Prompt<Action>,
   earlier: List<Prompt<Action>> = [],  // The prompts that led here, each just as it was left.
   refusal: Refusal? = none,
   pub readonly is_open: Bool = true,
 }
+  claim @prompt.comes_from(@registry, @context.focus_chain)
+  claim every prompt in @earlier { prompt.comes_from(@registry, @context.focus_chain) }
 
 // Opens the box. The session keeps the context, so it doesn't matter where the focus goes next.
 pub fn Session.open(registry: Registry<Action>, take context: Context<Action>) -> Session<Action> {
-  Session { prompt: Prompt.for_command(registry, context.focus_chain), context }
+  claim identical(result.registry, registry) and identical(result.context, old context)
+
+  Session {
+    registry: proof_only(registry),
+    prompt: Prompt.for_command(registry, context.focus_chain),
+    context,
+  }
 }
 
 // Takes one input. Returns the invocation if that completed it, which closes the session.
 pub fn Session.handle(edit self, input: Input) -> Invocation<Action>? {
+  claim identical(@registry, old @registry) and identical(@context, old @context)
+  claim if result is some(issued) {
+    @registry.commands.get(issued.action) is some(command)
+      and is_complete(issued.values, command.parameters)
+      and goes_to(@context.focus_chain, issued.action, issued.panel)
+  }
+
+  claim if result is not none { old @is_open and input is :enter }
+  claim @is_open == (old @is_open and result is none and input is not :escape)
+
   if not @is_open { return none }
 
   @refusal = none

@@ -1,0 +1,36 @@
+// The package's rules, stated for whole sessions. This file is only here for its proofs.
+
+import ./commands { Registry }
+import ./focus { goes_to }
+import ./invocation { Invocation, is_complete }
+import ./prompt { Context }
+import ./session { Input, Session }
+
+// Opens a box, gives it any inputs at all, and returns everything that it issues.
+pub fn issued_by(
+  registry: Registry<Int>,
+  context: Context<Int>,
+  inputs: [Input],
+) -> List<Invocation<Int>> {
+  // No argument of the command, as it was registered, is missing or wrongly typed.
+  claim every issued in result {
+    registry.commands.get(issued.action) is some(command)
+      and is_complete(issued.values, command.parameters)
+  }
+
+  // It goes to the panel that had focus when the box opened, or its nearest willing ancestor.
+  claim every issued in result { goes_to(context.focus_chain, issued.action, issued.panel) }
+
+  // Nothing is run twice, however often Enter is pressed.
+  claim result.size <= 1
+
+  var session = Session.open(registry, context), all = List<Invocation<Int>>()
+  for input in inputs {
+    invariant identical(session.registry, registry) and identical(session.context, context)
+    invariant all.size <= if session.is_open { 0 } else { 1 }
+
+    if session.handle(input) is some(issued) { all.push(issued) }
+  }
+
+  all
+}
