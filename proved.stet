@@ -4,7 +4,7 @@ import ./commands { Registry }
 import ./focus { goes_to }
 import ./invocation { Invocation, is_complete }
 import ./prompt { Context }
-import ./session { Input, Session }
+import ./session { Input, PageSize, Session, View }
 
 // Opens a box, gives it any inputs at all, and returns everything that it issues.
 pub fn issued_by(
@@ -33,4 +33,24 @@ pub fn issued_by(
   }
 
   all
+}
+
+// Presses Enter, and then takes any inputs, however much further they lead, until they have stepped
+// back to where they began. Returns what's then shown, or none if they never get back.
+pub fn view_on_return(edit session: Session<Int>, inputs: [Input], page_size: PageSize) -> View? {
+  // The text, the rows, the highlight and the marks are all just as they were.
+  claim if result is some(view) {
+    identical(view, View { ..(old session).view(page_size), refusal: view.refusal })
+  }
+
+  depth = session.depth()
+  _ = session.handle(:enter)
+  for input in inputs {
+    invariant session.remembers(old session)
+
+    if session.depth() == depth { break }
+    _ = session.handle(input)
+  }
+
+  if session.depth() == depth { session.view(page_size) } else { none }
 }

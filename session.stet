@@ -53,6 +53,18 @@ pub fn Session.handle(edit self, input: Input) -> Invocation<Action>? {
   claim if result is not none { old @is_open and input is :enter }
   claim @is_open == (old @is_open and result is none and input is not :escape)
 
+  // Only Enter leaves a prompt behind, and only stepping back returns to it.
+  spec asks_back = input is :back or (input is :backspace and (old @prompt).picker.text.is_empty())
+
+  claim if old @is_open and asks_back and (old @earlier).size > 0 {
+    identical(@earlier + [@prompt], old @earlier)
+  } else if input is :enter {
+    identical(@earlier, old @earlier + [old @prompt])
+      or (identical(@earlier, old @earlier) and identical(@prompt, old @prompt))
+  } else {
+    identical(@earlier, old @earlier) and identical(@prompt.question, (old @prompt).question)
+  }
+
   if not @is_open { return none }
 
   @refusal = none
@@ -97,6 +109,9 @@ fn Session.step_back(edit self) {
   if @earlier.pop() is some(previous) { @prompt = previous }
 }
 
+// Returns how many prompts there are to step back through.
+pub fn Session.depth(self) -> Size { @earlier.size }
+
 // What to draw.
 pub data View {
   trail: List<Text>,      // The chosen command's title, and then its arguments so far.
@@ -128,4 +143,10 @@ pub fn Session.view(self, page_size: PageSize) -> View {
 // Returns up to `count` rows from the index `first` on, for a list that does its own scrolling.
 pub fn Session.rows(self, first: Size, count: Size) -> List<Row> {
   @prompt.picker.rows(first, count)
+}
+
+// Whether `before` was showing a prompt that this session is either showing or can step back to.
+internal spec fn Session.remembers(self, before: Session<Action>) -> Bool {
+  at = before.earlier.size
+  at <= @earlier.size and identical((@earlier + [@prompt])[at], before.prompt)
 }
