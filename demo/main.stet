@@ -1,0 +1,92 @@
+// The palette in a terminal. This file turns keys into Inputs, and draws each View.
+
+import palette { Input, Registry, Row, Session, View }
+import screen_io
+import terminal
+import unicode
+import extra/term_ui as ui
+import extra/tui { Run, Style }
+import ./editor { Action, Editor }
+
+const page_size = 8
+
+type App { commands: Registry<Action>, editor: Editor = Editor {}, box: Session<Action>? = none }
+
+fn input_for(event: tui.Event) -> Input? {
+  match event {
+    :key(:char(c), :plain | :shift) => :insert("{c}")
+    :paste(text) => :insert(text)
+    :key(:backspace, _) => :backspace
+    :key(:up, _) => :up
+    :key(:down, _) => :down
+    :key(:tab, _) => :toggle
+    :key(:enter, _) => :enter
+    :key(:escape, _) => :escape
+    else => none
+  }
+}
+
+// Returns whether the box took the key.
+fn App.send_to_box(edit self, event: tui.Event) -> Bool {
+  edit session = @box else return false
+  input = input_for(event) else return false
+  if session.handle(input) is some(issued) { @editor.run(issued) }
+  if not session.is_open { @box = none }
+  true
+}
+
+fn App.view(edit self) {
+  ui.intercept_keys(event => @send_to_box(event))
+  draw_editor(@editor)
+  if @box is some(session) {
+    draw_box(session.view(page_size))
+    return
+  }
+
+  if ui.is_pressed(:char('p'), mods: :ctrl, help: "commands") {
+    @box = Session.open(@commands, @editor.context())
+  }
+
+  if ui.is_pressed(:tab, help: "move focus") { @editor.move_focus() }
+  if ui.is_pressed(:char('q'), mods: :ctrl, help: "quit") { ui.quit() }
+  ui.key_help()
+}
+
+fn draw_editor(state: Editor) {
+  ui.panel("Sidebar", () => {
+    for at, file in state.files {
+      ui.label(file.label, Style { reverse: state.selected == at })
+    }
+  })
+
+  ui.panel("Text", () => ui.label("Once upon a time", Style { reverse: state.selected is none }))
+  ui.label(state.status)
+}
+
+fn draw_box(view: View) {
+  title = if view.trail.is_empty() { "Commands" } else { view.trail.join(" › ") }
+  ui.panel(title, () => {
+    ui.label("{view.parameter?.name else "Search"}: {view.text}▏")
+    for row in view.rows { ui.styled_text(runs_of(row), wraps: false) }
+    if view.refusal is some(refusal) { ui.label("{refusal}", Style { bold: true }) }
+  })
+}
+
+fn runs_of(row: Row) -> List<Run> {
+  var runs: List<Run> = [Run { text: if row.is_marked { "✓ " } else { "  " } }]
+  for (offset, c) in unicode.char_indices(row.label) {
+    style = Style { reverse: row.is_highlighted, underline: row.matched.has(offset) }
+    runs.push(Run { text: "{c}", style })
+  }
+
+  runs + [Run { text: "  {row.detail}", style: Style { dim: true } }]
+}
+
+fn main() {
+  var app = App { commands: editor.registry() }
+  _ = terminal.full_screen(2s, screen => with screen_io.ScreenIo = screen.io() {
+    ui.run(edit app, (edit current, edit provider) => with ui.View = edit provider {
+      current.view()
+    })
+  })
+}
