@@ -31,5 +31,4 @@ pub type Session<Action> = session.Session<Action>
 pub type Input = session.Input
 pub type Invocation<Action> = invocation.Invocation<Action>
 pub type View = session.View
-pub type PageSize = session.PageSize
 pub type Row = picker.Row

@@ -4,7 +4,7 @@ import ./commands { Registry }
 import ./focus { goes_to }
 import ./invocation { Invocation, is_complete }
 import ./prompt { Context }
-import ./session { Input, PageSize, Session, View }
+import ./session { Input, Session, View }
 
 // Opens a box, gives it any inputs at all, and returns everything that it issues.
 pub fn issued_by(
@@ -37,7 +37,7 @@ pub fn issued_by(
 
 // Presses Enter, and then takes any inputs, however much further they lead, until they have stepped
 // back to where they began. Returns what's then shown, or none if they never get back.
-pub fn view_on_return(edit session: Session<Int>, inputs: [Input], page_size: PageSize) -> View? {
+pub fn view_on_return(edit session: Session<Int>, inputs: [Input], page_size: Size) -> View? {
   // The text, the rows, the highlight and the marks are all just as they were.
   claim if result is some(view) {
     identical(view, View { ..(old session).view(page_size), refusal: view.refusal })

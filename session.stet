@@ -123,17 +123,16 @@ pub data View {
   refusal: Refusal?,   // Why the last input, an Enter, wasn't accepted.
 }
 
-pub type PageSize = Size where it >= 1
-
 // Returns what to draw, with the page of rows that has the highlight.
-pub fn Session.view(self, page_size: PageSize) -> View {
+pub fn Session.view(self, page_size: Size) -> View {
   picker = @prompt.picker
   highlighted = picker.highlighted_row()
+  first = if highlighted is some(row) and page_size > 0 { row - row % page_size } else { 0 }
   View {
     trail: @prompt.trail(),
     parameter: @prompt.parameter(),
     text: picker.text,
-    rows: if highlighted is some(row) { picker.rows(row - row % page_size, page_size) } else { [] },
+    rows: picker.rows(first, page_size),
     row_count: picker.row_count(),
     highlighted,
     refusal: @refusal,

@@ -67,6 +67,11 @@ test "the page follows the highlight" {
   expect lines(session.rows(2, 9)) == ["Move files (Window)", ">Indent (Editor)"]
 }
 
+test "a window with no room for rows still shows the text" {
+  view = after([:insert("file"), :down]).view(0)
+  expect view.rows.is_empty() and view.text == "file" and view.highlighted == 1
+}
+
 test "a prompt shows what has been decided, and what's asked" {
   view = after([:insert("rename"), :enter, :insert("to")], Selection { items: [plan] }).view(9)
   expect view.trail == ["Rename file", "plan.md"] and view.parameter?.name == "Name"
