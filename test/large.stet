@@ -1,0 +1,79 @@
+// Runs a session in a very large app, and prints how long each step takes.
+
+import palette { Command, Context, Input, Item, Panel, Parameter, Registry, Selection, Session }
+
+const command_count = 10_000
+const panel_count = 50
+const file_count = 500_000
+
+fn large_registry() -> Registry<Int> {
+  var registry = Registry<Int>.new()
+  for action in 0..command_count {
+    files = Parameter { name: "Files", kind: :items("file"), from_selection: true }
+    note = Parameter { name: "Note", kind: :text }
+    registry.add(Command { action, title: "Command {action}", parameters: [files, note] })
+  }
+
+  registry
+}
+
+fn large_context() -> Context<Int> {
+  share = command_count / panel_count
+  Context {
+    focus_chain: List.filled_by(panel_count, depth => Panel<Int> {
+      id: "{depth}",
+      title: "Panel {depth}",
+      offers: List.filled_by(share, at => depth * share + at),
+    }),
+    items: List.filled_by(file_count, n => Item {
+      kind: "file",
+      id: "{n}",
+      label: "src/file_{n}.txt",
+    }),
+  }
+}
+
+fn timed(name: Str, step: fn()) {
+  start = Clock.monotonic()
+  step()
+  Console.print("{name}: {(Clock.monotonic() - start).ms()} ms")
+}
+
+fn send(edit session: Session<Int>, name: Str, input: Input) {
+  timed(name, () => {
+    if session.handle(input) is not none { panic("a command was issued early") }
+    _ = session.view(20)
+  })
+}
+
+fn expect_issued(edit session: Session<Int>, action: Int, panel: Str, files: [Item]) {
+  issued = session.handle(:enter) else panic("nothing was issued")
+  if issued.action != action or issued.panel != panel or issued.items("Files") != files {
+    panic("the invocation is wrong")
+  }
+}
+
+fn main() {
+  registry = large_registry()
+  context = large_context()
+  timed("open", () => { _ = Session.open(registry, context) })
+
+  var session = Session.open(registry, context)
+  send(edit session, "search commands", :insert("9999"))
+  send(edit session, "list files", :enter)
+  send(edit session, "match every file", :insert("f"))
+  send(edit session, "move", :up)
+  send(edit session, "paste a megabyte", :insert("once upon a time ".repeat(60_000)))
+  send(edit session, "match one file", :set_text("123456"))
+  send(edit session, "pick it", :enter)
+  send(edit session, "step back", :backspace)
+  send(edit session, "pick it again", :enter)
+  send(edit session, "type a note", :insert("done"))
+  expect_issued(edit session, 9999, "49", [context.items[123_456]])
+
+  session =
+    Session.open(registry, Context { ..context, selection: Selection { items: context.items } })
+  send(edit session, "fill in every file", :enter)
+  send(edit session, "type a note on them", :insert("done"))
+  expect_issued(edit session, 0, "0", context.items)
+}
