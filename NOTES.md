@@ -12,3 +12,18 @@
 4. One opening of the box issues at most one command, and none after Escape.
 5. What's issued is what I chose: the rows that I picked, the text that I typed and what I had selected.
 6. I'm not asked for what my selection settles, and the box never guesses among several selected things.
+
+## Other rules
+- A command that no panel in the chain offers isn't listed. An offer of an action that isn't registered is ignored.
+- With nothing typed, rows keep the order they were given in. Otherwise the best match is first. The search reads labels only, and ignores case and accents.
+- The highlight returns to the first row when the text changes, but not when it's set to what it already was.
+- Up and Down wrap around. Highlighting a row that doesn't exist does nothing.
+- Arguments are asked for in the order of their parameters. None is optional or has a default.
+- A command with nothing left to ask is issued at once, with no confirmation.
+- A text argument is kept as it was typed, even if it's only spaces. Spaces around a number are ignored.
+- A command stays listed even if there are no items for one of its prompts. Enter is refused there.
+- Items with the same kind and id count as one, and the first is kept.
+- Marks survive a change of search, and marked items are issued in the order they were marked. The highlighted row counts only if nothing is marked.
+- Backspace deletes a whole character as a person sees it, such as a flag.
+- Stepping back skips arguments that the selection settled, and forgets the prompt that it leaves. From the list of commands it does nothing.
+- A refusal is shown until the next input.
