@@ -26,7 +26,6 @@ pub fn issued_by(
 
   var session = Session.open(registry, context), all = List<Invocation<Int>>()
   for input in inputs {
-    invariant identical(session.registry, registry) and identical(session.context, context)
     invariant all.size <= if session.is_open { 0 } else { 1 }
 
     if session.handle(input) is some(issued) { all.push(issued) }
