@@ -18,41 +18,59 @@ pub spec fn is_complete(values: [Value], parameters: [Parameter]) -> Bool {
   values.size == parameters.size and every at, value in values { fits(value, parameters[at].kind) }
 }
 
+pub fn Invocation.has(self, name: Str) -> Bool {
+  @parameters.any(parameter => parameter.name == name)
+}
+
 // These read an argument by its parameter's name. They panic if the command has no such parameter,
 // or declares it with another type, since that's a mistake in the app and not in what was typed.
 
 // Reads a :text or a :checked_text.
 pub fn Invocation.text(self, name: Str) -> Text {
+  require @has(name)
+
   :text(text) = @value(name) else panic("the argument isn't a text")
   text
 }
 
 pub fn Invocation.integer(self, name: Str) -> Int {
+  require @has(name)
+
   :integer(integer) = @value(name) else panic("the argument isn't an integer")
   integer
 }
 
 pub fn Invocation.number(self, name: Str) -> F64 {
+  require @has(name)
+
   :number(number) = @value(name) else panic("the argument isn't a number")
   number
 }
 
 pub fn Invocation.yes_no(self, name: Str) -> Bool {
+  require @has(name)
+
   :yes_no(is_yes) = @value(name) else panic("the argument isn't a yes or a no")
   is_yes
 }
 
 pub fn Invocation.choice(self, name: Str) -> Text {
+  require @has(name)
+
   :choice(option) = @value(name) else panic("the argument isn't a choice")
   option
 }
 
 pub fn Invocation.item(self, name: Str) -> Item {
+  require @has(name)
+
   :item(item) = @value(name) else panic("the argument isn't one item")
   item
 }
 
 pub fn Invocation.items(self, name: Str) -> List<Item> {
+  require @has(name)
+
   :items(items) = @value(name) else panic("the argument isn't a list of items")
   items
 }

@@ -30,6 +30,11 @@ test "the selection fills arguments on both sides of one that's asked for" {
   expect draft.finish().values == [:item(notes), :yes_no(true), :text("otter")]
 }
 
+test "an invocation says which arguments it has" {
+  issued = invocation_with(:text, :text("otter"))
+  expect issued.has("It") and not issued.has("")
+}
+
 test "each argument is read by name, as its own type" {
   expect invocation_with(:text, :text("otter")).text("It") == "otter"
   expect invocation_with(:integer(1, 9), :integer(7)).integer("It") == 7
