@@ -85,7 +85,7 @@ For any commands, context and inputs (proved.stet):
 - A session issues at most one command, only at Enter, and never after Escape.
 - When the selection settles an `:item`, that item is the only one of its kind that's selected.
 
-The proofs are checked with Int as the type of actions.
+The proofs are checked with Int as the type of actions, and the demo's function as the check for a `:checked_text`. Those of a session are about the calls that return, and don't rule out a panic.
 
 The rest is only tested, by examples and against a plain model: that a valid answer is accepted, that the invocation holds the command and answers that were chosen, which prompts the selection skips, and which rows are listed. The search's ranking and its handling of Unicode have examples alone. Indexes into the list of rows are checked at run time.
 

@@ -12,21 +12,25 @@ import ./prompt
 import ./selection
 import ./session
 
+// Arguments.
 pub type Item = arguments.Item
 pub type Kind = arguments.Kind
 pub type Refusal = arguments.Refusal
 pub type Value = arguments.Value
 
+// At startup, add each Command to a Registry.
 pub type BadCommand = commands.BadCommand
 pub type Command<Action> = commands.Command<Action>
 pub type Flaw = commands.Flaw
 pub type Parameter = commands.Parameter
 pub type Registry<Action> = commands.Registry<Action>
 
+// When the box opens, say where the focus is and what's selected.
 pub type Context<Action> = prompt.Context<Action>
 pub type Panel<Action> = focus.Panel<Action>
 pub type Selection = selection.Selection
 
+// Then give the Session each Input, and draw its View, until it closes.
 pub type Session<Action> = session.Session<Action>
 pub type Input = session.Input
 pub type Invocation<Action> = invocation.Invocation<Action>
