@@ -55,7 +55,7 @@ demo/ has the box in a terminal, with real keys and drawing. Build it with `stet
 | `:item(kind)` | picks an item | `item(name)` | the only selected item of that kind |
 | `:items(kind)` | marks some items, or picks one | `items(name)` | all selected items of that kind |
 
-An item prompt lists the selected items of its kind, and then those in the Context's `items`. Reading an argument by the wrong name or type panics, and `has(name)` says whether there is one. `Registry.add` fails with `BadCommand` for a repeated action or parameter name, an empty range or choice, or a `from_selection` that can't work, as when two parameters would take the same selection.
+An item prompt lists the selected items of its kind, and then those in the Context's `items`. Reading an argument by the wrong name or type panics. If you don't know them, `get(name)` returns an optional `Value`. `Registry.add` fails with `BadCommand` for a repeated action or parameter name, an empty range or choice, or a `from_selection` that can't work, as when two parameters would take the same selection.
 
 ## Inputs
 `session.handle(input)` returns the invocation once there is one. Hide the box when `session.is_open` is false.

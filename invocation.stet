@@ -18,8 +18,8 @@ pub spec fn is_complete(values: [Value], parameters: [Parameter]) -> Bool {
   values.size == parameters.size and every at, value in values { fits(value, parameters[at].kind) }
 }
 
-pub fn Invocation.has(self, name: Str) -> Bool {
-  @parameters.any(parameter => parameter.name == name)
+pub fn Invocation.get(self, name: Str) -> read Value? {
+  @values[try @parameters.find_where(parameter => parameter.name == name)]
 }
 
 // These read an argument by its parameter's name. They panic if the command has no such parameter,
@@ -27,58 +27,52 @@ pub fn Invocation.has(self, name: Str) -> Bool {
 
 // Reads a :text or a :checked_text.
 pub fn Invocation.text(self, name: Str) -> Text {
-  require @has(name)
+  require @get(name) is some(:text(_))
 
-  :text(text) = @value(name) else panic("the argument isn't a text")
+  some(:text(text)) = @get(name) else panic("the argument isn't a text")
   text
 }
 
 pub fn Invocation.integer(self, name: Str) -> Int {
-  require @has(name)
+  require @get(name) is some(:integer(_))
 
-  :integer(integer) = @value(name) else panic("the argument isn't an integer")
+  some(:integer(integer)) = @get(name) else panic("the argument isn't an integer")
   integer
 }
 
 pub fn Invocation.number(self, name: Str) -> F64 {
-  require @has(name)
+  require @get(name) is some(:number(_))
 
-  :number(number) = @value(name) else panic("the argument isn't a number")
+  some(:number(number)) = @get(name) else panic("the argument isn't a number")
   number
 }
 
 pub fn Invocation.yes_no(self, name: Str) -> Bool {
-  require @has(name)
+  require @get(name) is some(:yes_no(_))
 
-  :yes_no(is_yes) = @value(name) else panic("the argument isn't a yes or a no")
+  some(:yes_no(is_yes)) = @get(name) else panic("the argument isn't a yes or a no")
   is_yes
 }
 
 pub fn Invocation.choice(self, name: Str) -> Text {
-  require @has(name)
+  require @get(name) is some(:choice(_))
 
-  :choice(option) = @value(name) else panic("the argument isn't a choice")
+  some(:choice(option)) = @get(name) else panic("the argument isn't a choice")
   option
 }
 
 pub fn Invocation.item(self, name: Str) -> Item {
-  require @has(name)
+  require @get(name) is some(:item(_))
 
-  :item(item) = @value(name) else panic("the argument isn't one item")
+  some(:item(item)) = @get(name) else panic("the argument isn't one item")
   item
 }
 
 pub fn Invocation.items(self, name: Str) -> List<Item> {
-  require @has(name)
+  require @get(name) is some(:items(_))
 
-  :items(items) = @value(name) else panic("the argument isn't a list of items")
+  some(:items(items)) = @get(name) else panic("the argument isn't a list of items")
   items
-}
-
-fn Invocation.value(self, name: Str) -> read Value {
-  at = @parameters.find_where(parameter => parameter.name == name)
-    else panic("the command has no parameter of that name")
-  @values[at]
 }
 
 // A command with values for its first few parameters.

@@ -32,7 +32,7 @@ test "the selection fills arguments on both sides of one that's asked for" {
 
 test "an invocation says which arguments it has" {
   issued = invocation_with(:text, :text("otter"))
-  expect issued.has("It") and not issued.has("")
+  expect issued.get("It") is some(:text("otter")) and issued.get("") is none
 }
 
 test "each argument is read by name, as its own type" {
