@@ -15,6 +15,12 @@ test "rows keep their order until something is typed, and then the best comes fi
   expect picker.shown() == menu().shown()
 }
 
+test "the matched characters are the same whatever case or accents are typed" {
+  var picker = picker_of(["Écrire"])
+  picker.set_text(each("ecr", "ECR", "éCr", "E\u{301}cr"))
+  expect picker.rows(0, 1)[0].matched == [0, 2, 3]
+}
+
 test "a label is found by its own text, in any case" {
   label: Text =
     each("Open file", "Écrire", "Οδός", "ΟΔΟΣ", "İzmir", "Сохранить", "保存", "!a ^b c$")

@@ -12,6 +12,15 @@ test "a command goes to the focused panel, even if the focus then moves" {
   expect later.handle(:enter)?.panel == "window"
 }
 
+test "Enter takes the highlighted row after a search has reordered them" {
+  var session = after([:insert("file"), :down, :enter, :insert("l")])
+  expect lines(session.view(9).rows) == [">logo.png (art)", "plan.md (docs)"]
+
+  for input in [Input.down, :enter, :insert(" To Do ")] { _ = session.handle(input) }
+  issued = try session.handle(:enter)
+  expect issued.action == :rename and issued.values == [:item(plan), :text(" To Do ")]
+}
+
 test "arguments are asked for one at a time" {
   var session = after([:insert("ind"), :enter, :down, :enter, :insert("4"), :enter, :insert("n")])
   issued = try session.handle(:enter)

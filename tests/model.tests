@@ -1,10 +1,12 @@
 // Runs random apps and keys through a Session, and through a plain model of the rules that calls
-// none of the package's code. Every label is one letter, so all matches tie and keep their order.
+// none of the package's code. It decides for itself which labels match, and only asks extra/fuzzy
+// how well and where.
 
 import palette {
   Command, Context, Input, Item, Kind, Panel, Parameter, Registry, Selection, Session, Value,
 }
 import random
+import extra/fuzzy
 
 type Screen {
   command: Size? = none,
@@ -66,16 +68,38 @@ fn line_for(item: Item, pick: Pick) -> Line {
   Line { label: item.label, detail: item.detail, pick }
 }
 
+fn has_in_order(label: Str, word: Str) -> Bool {
+  var found = 0
+  for letter in label.bytes {
+    if word.get(found) == letter { found += 1 }
+  }
+
+  found == word.size
+}
+
+// A tie goes to the shorter label, and then to the earlier one.
 fn Model.lines(self) -> List<Line> {
-  @all_lines().filter(line => @screen.text == "" or @screen.text == line.label)
+  typed = @screen.text.lower_ascii()
+  if typed.is_blank() { return @all_lines() }
+
+  query = fuzzy.query(typed)
+  @all_lines()
+    .filter(line => typed.words().all(word => has_in_order(line.label.lower_ascii(), word)))
+    .sorted_by(line => (-(query.score(line.label) else panic("no score")), line.label.size))
+}
+
+// Whether ranking has put another line under the highlight than filtering alone would have.
+fn Model.is_reordered(self) -> Bool {
+  lines = @lines()
+  lines.get(@screen.row) != @all_lines().filter(line => lines.has(line)).get(@screen.row)
 }
 
 fn typed_value(kind: Kind, text: Str) -> Value? {
   match kind {
     :text if text != "" => :text(text)
     :checked_text(_) if text != "a" => :text(text)
-    :integer(low, high) if text.to_int() is some(n) and low <= n <= high => :integer(n)
-    :number(low, high) if text.to_float() is some(x) and low <= x <= high => :number(x)
+    :integer(low, high) if text.trim().to_int() is some(n) and low <= n <= high => :integer(n)
+    :number(low, high) if text.trim().to_float() is some(x) and low <= x <= high => :number(x)
     else => none
   }
 }
@@ -159,6 +183,7 @@ fn expect_same_view(session: Session<Int>, model: Model) {
   for at, line in lines {
     row = view.rows[at]
     expect row.label == line.label and row.detail == line.detail
+    expect row.matched == fuzzy.query(model.screen.text.lower_ascii()).match_offsets(line.label)
     expect row.is_highlighted == (at == model.screen.row)
     expect row.is_marked == (line.pick is :one_of_several(item) and model.screen.marked.has(item))
   }
@@ -182,7 +207,7 @@ fn random_command(edit rng: random.Rng, action: Int) -> Command<Int> {
     :integer(1, 7),
     :number(2.0, 20.0),
     :yes_no,
-    :choice(["a", "b"]),
+    :choice(["Crab", "Bar", "a"]),
     :item("file"),
     :item("user"),
     :items("file"),
@@ -196,16 +221,17 @@ fn random_command(edit rng: random.Rng, action: Int) -> Command<Int> {
     from_selection: rng.below(3) == 0,
   })
 
-  Command { action, title: one_of(edit rng, ["a", "b"]), parameters }
+  Command { action, title: one_of(edit rng, ["Grab", "Tab bar", "About", "Back", "b"]), parameters }
 }
 
 fn random_context(edit rng: random.Rng, actions: [Int]) -> Context<Int> {
   things = [
-    Item { kind: "file", id: "1", label: "a", detail: "docs" },
-    Item { kind: "file", id: "2", label: "b" },
-    Item { kind: "file", id: "3", label: "a", detail: "art" },
-    Item { kind: "user", id: "1", label: "b" },
-    Item { kind: "user", id: "2", label: "b", detail: "admin" },
+    Item { kind: "file", id: "1", label: "crab.md", detail: "docs" },
+    Item { kind: "file", id: "2", label: "Banner" },
+    Item { kind: "file", id: "3", label: "crab.md", detail: "art 1" },
+    Item { kind: "file", id: "4", label: "a/b7" },
+    Item { kind: "user", id: "1", label: "Barbara" },
+    Item { kind: "user", id: "2", label: "Abe", detail: "admin" },
   ]
 
   depth = rng.below(5)
@@ -215,12 +241,16 @@ fn random_context(edit rng: random.Rng, actions: [Int]) -> Context<Int> {
     offers: some_of(edit rng, actions),
   })
 
-  selection = Selection { items: some_of(edit rng, things), text: one_of(edit rng, ["", "a", "7"]) }
+  selection = Selection {
+    items: some_of(edit rng, things),
+    text: one_of(edit rng, ["", "a", "7", " 7 "]),
+  }
+
   Context { focus_chain, selection, items: some_of(edit rng, things) }
 }
 
 fn random_input(edit rng: random.Rng) -> Input {
-  text = one_of(edit rng, ["", "a", "b", "1", "7"])
+  text = one_of(edit rng, ["", "a", "b", "A", "B", "aB", " ", "1", "7", "2.5"])
   match rng.below(100) {
     0 => :escape
     1..=30 => :enter
@@ -232,7 +262,7 @@ fn random_input(edit rng: random.Rng) -> Input {
 }
 
 test "a session shows and issues what the model does" {
-  var rng = random.new(1), long_invocations = 0
+  var rng = random.new(1), long_invocations = 0, reordered_picks = 0
   for _ in 0..3000 {
     var registry = Registry<Int>.new(), commands = List<Command<Int>>()
     while commands.size < 4 {
@@ -245,6 +275,8 @@ test "a session shows and issues what the model does" {
     var session = Session.open(registry, context), model = Model { commands, context }
     for _ in 0..50 {
       input = random_input(edit rng)
+      if input is :enter and model.is_open and model.is_reordered() { reordered_picks += 1 }
+
       issued = session.handle(input)
         .map(it => Issued { action: it.action, panel: it.panel, values: it.values })
       expect issued == model.handle(input)
@@ -253,6 +285,7 @@ test "a session shows and issues what the model does" {
     }
   }
 
-  // The comparison would show little if random keys seldom got through the prompts.
-  expect long_invocations >= 100
+  // The comparison would show little if random keys seldom got through the prompts, or seldom
+  // picked a row that a search had moved.
+  expect long_invocations >= 100 and reordered_picks >= 100
 }
