@@ -39,4 +39,7 @@ test "a number is finite even if its range isn't" {
 test "a refusal says what to type" {
   expect "{Refusal.needs_integer(1, 80)}" == "Type a whole number from 1 to 80"
   expect "{Refusal.needs_number(0.25, 4.0)}" == "Type a number from 0.25 to 4"
+  expect "{Refusal.needs_text}" == "Type something first"
+  expect "{Refusal.needs_row}" == "There's nothing to pick"
+  expect "{Refusal.failed_check("No slashes")}" == "No slashes"
 }

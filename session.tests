@@ -47,6 +47,16 @@ test "a bad answer is refused until it's mended" {
   expect (try session.handle(:enter)).integer("Width") == 4
 }
 
+test "a refusal is gone after the next input, even on the prompt that's returned to" {
+  var session = after([:insert("ind"), :enter, :enter, :enter])
+  expect session.view(9).refusal == :needs_integer(1, 8)
+
+  _ = session.handle(
+    each(Input.back, :backspace, :up, :down, :highlight(0), :toggle, :insert("4"), :set_text(""))
+  )
+  expect session.view(9).refusal is none
+}
+
 test "a command that no panel offers can't be issued" {
   expect after([:insert("print"), :enter]).refusal == :needs_row
 }
@@ -85,6 +95,12 @@ test "a prompt shows what has been decided, and what's asked" {
   view = after([:insert("rename"), :enter, :insert("to")], Selection { items: [plan] }).view(9)
   expect view.trail == ["Rename file", "plan.md"] and view.parameter?.name == "Name"
   expect view.text == "to" and view.rows.is_empty() and view.highlighted is none
+}
+
+test "the trail has the arguments in order, whether they were typed or selected" {
+  typed = after([:insert("ind"), :enter, :enter, :insert("4"), :enter])
+  selected = after([:insert("ind"), :enter, :enter], Selection { text: "4" })
+  expect each(typed, selected).view(9).trail == ["Indent", "Tabs", "4"]
 }
 
 test "if several items are selected, they're listed first" {

@@ -3,7 +3,8 @@
 // how well and where.
 
 import palette {
-  Command, Context, Input, Item, Kind, Panel, Parameter, Registry, Selection, Session, Value,
+  Command, Context, Input, Item, Kind, Panel, Parameter, Refusal, Registry, Row, Selection, Session,
+  Value, View,
 }
 import random
 import extra/fuzzy
@@ -25,6 +26,7 @@ type Model {
   context: Context<Int>,
   screen: Screen = Screen {},
   past: List<Screen> = [],
+  was_refused: Bool = false,
   is_open: Bool = true,
 }
 
@@ -125,8 +127,12 @@ fn Model.enter(edit self) -> Issued? {
       :value(value) => next.values.push(value)
       :one_of_several(item) => next.values.push(:items([item]))
     }
+  } else if @asked(@screen) is some(asked)
+      and typed_value(asked.kind, @screen.text) is some(value) {
+    next.values.push(value)
   } else {
-    next.values.push(try typed_value((try @asked(@screen)).kind, @screen.text))
+    @was_refused = true
+    return none
   }
 
   while @asked(next) is some(parameter) {
@@ -150,6 +156,7 @@ fn Model.retype(edit self, take text: Text) {
 fn Model.handle(edit self, input: Input) -> Issued? {
   if not @is_open { return none }
 
+  @was_refused = false
   lines = @lines()
   last = max(lines.size - 1, 0)
   match input {
@@ -174,18 +181,59 @@ fn Model.handle(edit self, input: Input) -> Issued? {
   none
 }
 
-fn expect_same_view(session: Session<Int>, model: Model) {
-  view = session.view(99)
-  lines = model.lines()
-  expect session.is_open == model.is_open and view.text == model.screen.text
-  expect view.parameter == model.asked(model.screen) and view.rows.size == lines.size
+fn in_words(value: Value) -> Text {
+  match value {
+    :text(text) | :choice(text) => text
+    :integer(n) => "{n}"
+    :number(x) => "{x}"
+    :yes_no(true) => "Yes"
+    :yes_no(false) => "No"
+    :item(item) => item.label
+    :items(items) => items.map(item => item.label).join(", ")
+  }
+}
 
-  for at, line in lines {
-    row = view.rows[at]
-    expect row.label == line.label and row.detail == line.detail
-    expect row.matched == fuzzy.query(model.screen.text.lower_ascii()).match_offsets(line.label)
-    expect row.is_highlighted == (at == model.screen.row)
-    expect row.is_marked == (line.pick is :one_of_several(item) and model.screen.marked.has(item))
+fn Model.trail(self) -> List<Text> {
+  command = @screen.command else return []
+  var trail: List<Text> = [@commands[command].title]
+  for value in @screen.values { trail.push(in_words(value)) }
+  trail
+}
+
+fn refusal_for(kind: Kind?) -> Refusal {
+  match kind {
+    some(:text) => :needs_text
+    some(:checked_text(_)) => :failed_check("Not a")
+    some(:integer(low, high)) => :needs_integer(low, high)
+    some(:number(low, high)) => :needs_number(low, high)
+    else => :needs_row
+  }
+}
+
+fn Model.view(self, page_size: Size) -> View {
+  lines = @lines()
+  var rows = List<Row>()
+  for index, line in lines {
+    if page_size == 0 or index / page_size != @screen.row / page_size { continue }
+    rows.push(Row {
+      index,
+      label: line.label,
+      detail: line.detail,
+      matched: fuzzy.query(@screen.text.lower_ascii()).match_offsets(line.label),
+      is_highlighted: index == @screen.row,
+      is_marked: line.pick is :one_of_several(item) and @screen.marked.has(item),
+    })
+  }
+
+  parameter = @asked(@screen)
+  View {
+    trail: @trail(),
+    parameter,
+    text: @screen.text,
+    rows,
+    row_count: lines.size,
+    highlighted: if lines.is_empty() { none } else { @screen.row },
+    refusal: if @was_refused { refusal_for(parameter?.kind) } else { none },
   }
 }
 
@@ -280,7 +328,10 @@ test "a session shows and issues what the model does" {
       issued = session.handle(input)
         .map(it => Issued { action: it.action, panel: it.panel, values: it.values })
       expect issued == model.handle(input)
-      expect_same_view(session, model)
+      expect session.is_open == model.is_open
+
+      page_size = one_of(edit rng, [0, 1, 2, 3, 99, 99])
+      expect session.view(page_size) == model.view(page_size)
       if issued?.values.size == 3 { long_invocations += 1 }
     }
   }
