@@ -20,6 +20,19 @@ test "a list gets each selected item of its kind, once" {
   expect Selection { items: [docs] }.settle(files) is none
 }
 
+test "only its kind and id identify an item, and the first of two is kept" {
+  again = each(Item { ..notes, label: "docs/notes.md" }, Item { ..notes, detail: "unsaved" })
+  twice = Selection { items: [notes, again] }
+  expect twice.settle(wanting(:item("file"))) == :item(notes)
+  expect twice.settle(wanting(:items("file"))) == :items([notes])
+}
+
+test "namesakes with different ids are different items" {
+  namesakes = Selection { items: [notes, Item { ..notes, id: "9" }] }
+  expect namesakes.settle(wanting(:item("file"))) is none
+  expect namesakes.settle(wanting(:items("file"))) == :items(namesakes.items)
+}
+
 test "selected text settles an argument only if it could have been typed there" {
   line = wanting(:integer(1, 99))
   expect Selection { text: "42\n" }.settle(line) == :integer(42)

@@ -1,3 +1,4 @@
+import ./arguments { Item }
 import ./sample { after, art, docs, logo, notes, plan }
 import ./selection { Selection }
 
@@ -166,6 +167,23 @@ test "marked items are issued in the order they were marked, even if the search 
     :enter,
   ])
   expect (try session.handle(:enter)).items("Files") == [logo, notes]
+}
+
+test "unmarking an item leaves the others in the order they were marked" {
+  var session = after([:insert("move"), :enter, :toggle, :down, :toggle, :down, :toggle])
+  for input in [Input.highlight(0), :toggle, :enter] { _ = session.handle(input) }
+  expect (try session.handle(:enter)).items("Files") == [plan, logo]
+}
+
+test "a file that the app lists under two names can't be issued twice" {
+  var context = sample.context()
+  context.items = [notes, Item { ..notes, label: "docs/notes.md", detail: "recent" }, plan, docs]
+  var session = Session.open(sample.registry(), context)
+  for input in [Input.insert("move"), :enter, :toggle, :down, :toggle, :enter] {
+    _ = session.handle(input)
+  }
+
+  expect (try session.handle(:enter)).items("Files") == [notes, plan]
 }
 
 test "with nothing marked, Enter takes the highlighted item" {

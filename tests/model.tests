@@ -41,7 +41,7 @@ fn Model.asked(self, screen: Screen) -> Parameter? {
 fn of_kind(items: [Item], kind: Str) -> List<Item> {
   var found = List<Item>()
   for item in items {
-    if item.kind == kind and not found.has(item) { found.push(item) }
+    if item.kind == kind and found.all(other => other.id != item.id) { found.push(item) }
   }
 
   found
@@ -273,13 +273,17 @@ fn random_command(edit rng: random.Rng, action: Int) -> Command<Int> {
 }
 
 fn random_context(edit rng: random.Rng, actions: [Int]) -> Context<Int> {
+  // Some are namesakes, and some are one thing under two names.
   things = [
     Item { kind: "file", id: "1", label: "crab.md", detail: "docs" },
     Item { kind: "file", id: "2", label: "Banner" },
     Item { kind: "file", id: "3", label: "crab.md", detail: "art 1" },
     Item { kind: "file", id: "4", label: "a/b7" },
+    Item { kind: "file", id: "5", label: "Banner" },
+    Item { kind: "file", id: "1", label: "docs/crab.md" },
     Item { kind: "user", id: "1", label: "Barbara" },
     Item { kind: "user", id: "2", label: "Abe", detail: "admin" },
+    Item { kind: "user", id: "2", label: "Abe", detail: "away" },
   ]
 
   depth = rng.below(5)
