@@ -53,15 +53,21 @@ fn expect_issued(edit session: Session<Int>, action: Int, panel: Str, files: [It
   }
 }
 
+fn expect_rows(session: Session<Int>, count: Size) {
+  if session.view(0).row_count != count { panic("the number of rows is wrong") }
+}
+
 fn main() {
   registry = large_registry()
   context = large_context()
   timed("open", () => { _ = Session.open(registry, context) })
 
   var session = Session.open(registry, context)
+  expect_rows(session, command_count)
   send(edit session, "search commands", :insert("9999"))
   send(edit session, "list files", :enter)
   send(edit session, "match every file", :insert("f"))
+  expect_rows(session, file_count)
   send(edit session, "move", :up)
   send(edit session, "paste a megabyte", :insert("once upon a time ".repeat(60_000)))
   send(edit session, "match one file", :set_text("123456"))
