@@ -19,6 +19,21 @@ test "parameters need names of their own" {
   expect register([width, width]) fails BadCommand { flaw: :repeated_name("Width"), .. }
 }
 
+test "a repeated name or selection is found even if another parameter comes between" {
+  word = selected("Word", :text)
+  between = Parameter { name: "Match case", kind: :yes_no }
+  expect register([word, between, word]) fails BadCommand { flaw: :repeated_name("Word"), .. }
+  expect register([word, between, selected("With", :text)]) fails BadCommand {
+    flaw: :shares_selection("With"),
+    ..,
+  }
+}
+
+test "a prompt may have just one answer" {
+  kind = each(Kind.integer(1, 1), Kind.number(1.0, 1.0), Kind.choice(["Wide"]))
+  expect register([Parameter { name: "Width", kind }]) succeeds
+}
+
 test "a prompt that nobody could answer is refused" {
   kind =
     each(Kind.integer(2, 1), Kind.number(2.0, 1.0), Kind.number(0.0 / 0.0, 1.0), Kind.choice([]))
@@ -36,6 +51,7 @@ fn selected(name: Str, kind: Kind) -> Parameter { Parameter { name, kind, from_s
 test "one selection can't fill two parameters" {
   left = selected("Left", :item("file"))
   register([left, Parameter { name: "Right", kind: :item("file") }])
+  register([Parameter { name: "Right", kind: :item("file") }, left])
   register([left, selected("Right", :item("folder")), selected("Word", :text)])
 
   expect register([left, selected("Right", :items("file"))]) fails BadCommand {
