@@ -10,12 +10,35 @@ pub data Item {
   detail: Text = "",  // Shown beside the label, to tell namesakes apart.
 }
 
+pub spec fn has_no_repeats(items: [Item]) -> Bool { items.all_distinct(item => item.id) }
+
+// The first item with each id, among those of one kind.
+pub spec fn first_of_each(items: [Item], kind: Str) -> [Item] {
+  // None is repeated, made up or lost.
+  claim has_no_repeats(result)
+  claim every kept in result { kept.kind == kind and items.has(kept) }
+  claim every item in items {
+    item.kind != kind or any kept in result { kept.id == item.id }
+  }
+
+  last = items.last() else return []
+  before = first_of_each(items[..items.size - 1], kind)
+  is_new = last.kind == kind and every kept in before { kept.id != last.id }
+  if is_new { before + [last] } else { before }
+}
+
 // Returns the items of one kind, in order, leaving out any that repeats an id.
 internal fn distinct_items(items: [Item], kind: Str) -> List<Item> {
   claim every item in result { item.kind == kind }
+  claim result == first_of_each(items, kind)
 
   var seen = Set<Text>(), found = List<Item>()
-  for item in items {
+  for at, item in items {
+    invariant found == first_of_each(items[..at], kind)
+    invariant every id: Text {
+      seen.has(id) == any kept in found { kept.id == id }
+    }
+
     if item.kind != kind or seen.has(item.id) { continue }
     seen.add(item.id)
     found.push(item)
@@ -95,6 +118,7 @@ pub spec fn fits(value: Value, kind: Kind) -> Bool {
     :item(wanted) => value is :item(item) and item.kind == wanted
     :items(wanted) => value is :items(items)
       and items.size > 0
+      and has_no_repeats(items)
       and every item in items { item.kind == wanted }
   }
 }

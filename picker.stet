@@ -21,6 +21,7 @@ internal type Picker {
   pub readonly text: Text = "",
   pub readonly marked: List<Size> = [],  // Entries, in the order they were marked.
 }
+  claim @marked.all_distinct(entry => entry)
 
 // Lists a label and a detail for each entry.
 internal fn Picker.new(take entries: List<(Text, Text)>) -> Picker {

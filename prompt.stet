@@ -28,6 +28,17 @@ internal type Prompt<Action: Owned + Key + Copy> {
     draft.pending() is some(parameter) and every option in options { fits(option, parameter.kind) }
   }
 
+  claim if @question is :next_argument(_, options) { lists_each_once(options) }
+
+// Whether no two rows that can be marked stand for the same item.
+spec fn lists_each_once(options: [Value]) -> Bool {
+  every at, option in options {
+    every before in 0..at {
+      if option is :items([item]) and options[before] is :items([other]) { item.id != other.id }
+    }
+  }
+}
+
 // Lists the commands that some panel would handle.
 internal fn Prompt.for_command(
   registry: Registry<Action>,
@@ -57,6 +68,7 @@ internal fn Prompt.for_argument(
 
 fn options_for(kind: Kind, selected: [Item], others: [Item]) -> List<Value> {
   claim every option in result { fits(option, kind) }
+  claim lists_each_once(result)
 
   match kind {
     :text | :checked_text(_) | :integer(_, _) | :number(_, _) => []
