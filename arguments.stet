@@ -123,9 +123,22 @@ pub spec fn fits(value: Value, kind: Kind) -> Bool {
   }
 }
 
+// Whether the text is a valid answer for this kind, and stands for this value.
+pub spec fn reads_as(text: Str, kind: Kind, value: Value) -> Bool {
+  fits(value, kind) and match value {
+    :text(kept) => kept == text
+    :integer(n) => unicode.trim(text).to_int() == n
+    :number(x) => identical(unicode.trim(text).to_float(), some(x))
+    :yes_no(_) | :choice(_) | :item(_) | :items(_) => false
+  }
+}
+
 // Reads a value of this kind. The kinds that are picked from rows can't be typed in.
 internal fn Kind.parse(self, text: Str) -> Value fails Refusal {
-  claim if succeeds { fits(result, self) }
+  claim if succeeds { reads_as(text, self, result) }
+  claim if fails {
+    every value: Value { not reads_as(text, self, value) }
+  }
 
   match self {
     :text => {

@@ -125,6 +125,11 @@ fn picked_entry(picker: Picker) -> Size fails Refusal {
   picker.highlighted_entry() else fail :needs_row
 }
 
+// Whether it asks for something that the selection doesn't settle.
+internal spec fn Prompt.is_needed(self, selection: Selection) -> Bool {
+  if @parameter() is some(parameter) { selection.leaves_open(parameter) } else { true }
+}
+
 // Whether each command that this prompt can lead to is as registered, and is going to its handler.
 internal spec fn Prompt.comes_from(
   self,

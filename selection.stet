@@ -1,14 +1,30 @@
 // Decides which arguments are settled by what's selected.
 
-import ./arguments { Item, Value, distinct_items, fits }
+import ./arguments { Item, Value, distinct_items, first_of_each, fits, reads_as }
 import ./commands { Parameter }
 
 pub data Selection { items: List<Item> = [], text: Text = "" }
+
+// Whether the selection leaves no choice but this value.
+internal spec fn Selection.settles(self, parameter: Parameter, value: Value) -> Bool {
+  parameter.from_selection and match parameter.kind {
+    :item(kind) => value is :item(only)
+      and @items.first_where(item => item.kind == kind) == only
+      and every item in @items { item.kind != kind or item.id == only.id }
+    :items(kind) => value is :items(all) and all.size > 0 and all == first_of_each(@items, kind)
+    else => @text.size > 0 and reads_as(@text, parameter.kind, value)
+  }
+}
+
+internal spec fn Selection.leaves_open(self, parameter: Parameter) -> Bool {
+  every value: Value { not @settles(parameter, value) }
+}
 
 // Returns the argument if the selection leaves no doubt about it, or none if it has to be asked
 // for.
 internal fn Selection.settle(self, parameter: Parameter) -> Value? {
   claim if result is some(value) { parameter.from_selection and fits(value, parameter.kind) }
+  claim if result is some(value) { @settles(parameter, value) } else { @leaves_open(parameter) }
 
   // It never guesses among several items, or uses one that isn't selected.
   claim if result is some(:item(chosen)) {

@@ -29,6 +29,8 @@ pub type Session<Action: Owned + Key + Copy> {
 }
   claim @prompt.comes_from(@registry, @context.focus_chain)
   claim every prompt in @earlier { prompt.comes_from(@registry, @context.focus_chain) }
+  claim @prompt.is_needed(@context.selection)
+  claim every prompt in @earlier { prompt.is_needed(@context.selection) }
 
 // Opens the box. The session keeps the context, so it doesn't matter where the focus goes next.
 pub fn Session.open(registry: Registry<Action>, take context: Context<Action>) -> Session<Action> {
@@ -125,6 +127,9 @@ pub data View {
 
 // Returns what to draw, with the page of rows that has the highlight.
 pub fn Session.view(self, page_size: Size) -> View {
+  // Nobody is asked for what their selection settles.
+  claim if result.parameter is some(asked) { @context.selection.leaves_open(asked) }
+
   picker = @prompt.picker
   highlighted = picker.highlighted_row()
   first = if highlighted is some(row) and page_size > 0 { row - row % page_size } else { 0 }
