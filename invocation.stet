@@ -100,6 +100,15 @@ internal fn Draft.supply(edit self, take value: Value) {
 // Supplies arguments from the selection, up to the first one that has to be asked for.
 internal fn Draft.fill_from(edit self, selection: Selection) {
   claim identical(@command, old @command) and @panel == old @panel
+  claim @values.size >= (old @values).size
+  claim every at, value in @values {
+    if at < (old @values).size {
+      identical(value, (old @values)[at])
+    } else {
+      selection.settles(@command.parameters[at], value)
+    }
+  }
+
   claim if @pending() is some(parameter) { selection.leaves_open(parameter) }
 
   while @pending() is some(parameter) and selection.settle(parameter) is some(value) {

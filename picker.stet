@@ -16,11 +16,12 @@ pub data Row {
 internal type Picker {
   labels: List<Text>,
   details: List<Text>,
-  matches: List<Size>,  // The entry in each row.
-  highlight: Size = 0,
+  pub readonly matches: List<Size>,  // The entry in each row.
+  pub readonly highlight: Size = 0,
   pub readonly text: Text = "",
   pub readonly marked: List<Size> = [],  // Entries, in the order they were marked.
 }
+  claim @matches.is_empty() or @highlight < @matches.size
   claim @marked.all_distinct(entry => entry)
 
 // Lists a label and a detail for each entry.

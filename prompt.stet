@@ -1,6 +1,6 @@
 // One question that the box asks, along with everything that's been done to answer it.
 
-import ./arguments { Item, Kind, Refusal, Value, distinct_items, fits }
+import ./arguments { Item, Kind, Refusal, Value, distinct_items, fits, reads_as }
 import ./commands { Parameter, Registry }
 import ./focus { Panel, find_handler, goes_to }
 import ./invocation { Draft }
@@ -94,8 +94,58 @@ internal fn Prompt.trail(self) -> List<Text> {
   [draft.command.title] + draft.values.map(value => value.label())
 }
 
+// Whether this command's row is the highlighted one.
+internal spec fn Prompt.chooses_command(self, action: Action) -> Bool {
+  @question is :which_command(drafts)
+    and @picker.matches.get(@picker.highlight) is some(entry)
+    and drafts.get(entry) is some(draft)
+    and draft.command.action == action
+}
+
+// Whether this value is what's been typed, marked or highlighted.
+internal spec fn Prompt.chooses(self, value: Value) -> Bool {
+  :next_argument(draft, options) = @question else return false
+  parameter = draft.command.parameters.get(draft.values.size) else return false
+  match parameter.kind {
+    :text | :checked_text(_) | :integer(_, _) | :number(_, _) =>
+      reads_as(@picker.text, parameter.kind, value)
+    :items(_) if @picker.marked.size > 0 => value is :items(items)
+      and items.size == @picker.marked.size
+      and every at, entry in @picker.marked {
+        options.get(entry) is some(:items([item])) and item == items[at]
+      }
+    :yes_no | :choice(_) | :item(_) | :items(_) => @picker.matches.get(@picker.highlight)
+        is some(entry)
+      and identical(options.get(entry), some(value))
+  }
+}
+
+// Whether a row is highlighted, or some are marked, or the text is valid.
+internal spec fn Prompt.has_answer(self) -> Bool {
+  if @question is :which_command(_) {
+    @picker.matches.size > 0
+  } else {
+    any value: Value { @chooses(value) }
+  }
+}
+
 // Returns the command as it stands with this prompt's answer.
 internal fn Prompt.answer(self) -> Draft<Action> fails Refusal {
+  claim if succeeds {
+    match @question {
+      :which_command(drafts) => @picker.matches.get(@picker.highlight) is some(entry)
+        and identical(drafts.get(entry), some(result))
+      :next_argument(draft, _) => identical(result.command, draft.command)
+        and result.panel == draft.panel
+        and result.values.last() is some(value)
+        and identical(result.values, draft.values + [value])
+        and @chooses(value)
+    }
+  }
+
+  // No valid answer is refused.
+  claim fails == not @has_answer()
+
   match @question {
     :which_command(drafts) => drafts[picked_entry(@picker)]
     :next_argument(draft, options) => {
@@ -123,6 +173,45 @@ fn sole_item(option: Value) -> Item {
 
 fn picked_entry(picker: Picker) -> Size fails Refusal {
   picker.highlighted_entry() else fail :needs_row
+}
+
+// Whether these prompts, as they stand, and the selection account for a command and its arguments.
+internal spec fn was_chosen<Action: Owned + Key + Copy>(
+  action: Action,
+  parameters: [Parameter],
+  values: [Value],
+  prompts: [Prompt<Action>],
+  selection: Selection,
+) -> Bool {
+  prompts.size > 0
+    and prompts[0].chooses_command(action)
+    and (every step in 1..prompts.size { prompts[step].is_answered_in(parameters, values) })
+    and every at, value in values {
+      (parameters.get(at) is some(parameter) and selection.settles(parameter, value))
+        or any prompt in prompts { prompt.position() == at }
+    }
+}
+
+// Which of its command's arguments it asks for.
+spec fn Prompt.position(self) -> Int? {
+  if @question is :next_argument(draft, _) { draft.values.size } else { none }
+}
+
+// Whether the parameter that it asks for has the value that it chooses.
+spec fn Prompt.is_answered_in(self, parameters: [Parameter], values: [Value]) -> Bool {
+  @question is :next_argument(draft, _)
+    and identical(draft.command.parameters, parameters)
+    and values.get(draft.values.size) is some(value)
+    and @chooses(value)
+}
+
+// Whether all that it takes as decided was chosen in the earlier prompts, or selected.
+internal spec fn Prompt.follows(self, earlier: [Prompt<Action>], selection: Selection) -> Bool {
+  match @question {
+    :which_command(drafts) => earlier.size == 0 and every draft in drafts { draft.values.size == 0 }
+    :next_argument(draft, _) =>
+      was_chosen(draft.command.action, draft.command.parameters, draft.values, earlier, selection)
+  }
 }
 
 // Whether it asks for something that the selection doesn't settle.

@@ -5,7 +5,7 @@ import ./commands { Parameter, Registry }
 import ./focus { goes_to }
 import ./invocation { Invocation, is_complete }
 import ./picker { Row }
-import ./prompt { Context, Prompt }
+import ./prompt { Context, Prompt, was_chosen }
 
 pub type Input =
   | insert(Text)    // Adds to the end of the text.
@@ -31,6 +31,8 @@ pub type Session<Action: Owned + Key + Copy> {
   claim every prompt in @earlier { prompt.comes_from(@registry, @context.focus_chain) }
   claim @prompt.is_needed(@context.selection)
   claim every prompt in @earlier { prompt.is_needed(@context.selection) }
+  claim @prompt.follows(@earlier, @context.selection)
+  claim every at, prompt in @earlier { prompt.follows(@earlier[..at], @context.selection) }
 
 // Opens the box. The session keeps the context, so it doesn't matter where the focus goes next.
 pub fn Session.open(registry: Registry<Action>, take context: Context<Action>) -> Session<Action> {
@@ -51,6 +53,9 @@ pub fn Session.handle(edit self, input: Input) -> Invocation<Action>? {
       and is_complete(issued.values, command.parameters)
       and goes_to(@context.focus_chain, issued.action, issued.panel)
   }
+
+  // What's issued is what was picked, typed or selected.
+  claim if result is some(issued) { (old self).has_chosen(issued) }
 
   claim if result is not none { old @is_open and input is :enter }
   claim @is_open == (old @is_open and result is none and input is not :escape)
@@ -153,4 +158,10 @@ pub fn Session.rows(self, first: Size, count: Size) -> List<Row> {
 internal spec fn Session.remembers(self, before: Session<Action>) -> Bool {
   at = before.earlier.size
   at <= @earlier.size and identical((@earlier + [@prompt])[at], before.prompt)
+}
+
+// Whether this is the command that's highlighted in the first prompt, with the answers in the rest.
+pub spec fn Session.has_chosen(self, issued: Invocation<Action>) -> Bool {
+  prompts = @earlier + [@prompt]
+  was_chosen(issued.action, issued.parameters, issued.values, prompts, @context.selection)
 }
