@@ -14,8 +14,8 @@ pub data Row {
 }
 
 internal type Picker {
-  labels: List<Text>,
-  details: List<Text>,
+  pub readonly labels: List<Text>,
+  pub readonly details: List<Text>,
   pub readonly matches: List<Size>,  // The entry in each row.
   pub readonly highlight: Size = 0,
   pub readonly text: Text = "",
@@ -26,6 +26,9 @@ internal type Picker {
 
 // Lists a label and a detail for each entry.
 internal fn Picker.new(take entries: List<(Text, Text)>) -> Picker {
+  claim result.labels.size == (old entries).size and result.details.size == (old entries).size
+  claim every at, entry in old entries { (result.labels[at], result.details[at]) == entry }
+
   var picker = Picker { labels: [], details: [], matches: [] }
   for entry, (label, detail) in take entries {
     picker.labels.push(label)
@@ -74,7 +77,19 @@ internal fn Picker.toggle_mark(edit self) {
   if @marked.find(entry) is some(at) { _ = @marked.remove(at) } else { @marked.push(entry) }
 }
 
+// Whether the row shows the entry that's at its index.
+internal spec fn Picker.draws(self, row: Row) -> Bool {
+  @matches.get(row.index) is some(entry)
+    and @labels.get(entry) == row.label
+    and @details.get(entry) == row.detail
+    and row.is_highlighted == (row.index == @highlight)
+    and row.is_marked == @marked.has(entry)
+}
+
 internal fn Picker.rows(self, first: Size, count: Size) -> List<Row> {
+  claim result.size == max(0, min(count, @matches.size - first))
+  claim every at, row in result { row.index == first + at and @draws(row) }
+
   query = query_for(@text)
   var rows = List<Row>()
   for index in first..min(first + count, @matches.size) {

@@ -2,7 +2,7 @@
 
 import ./arguments { Item, Kind, Refusal, Value, distinct_items, fits, reads_as }
 import ./commands { Parameter, Registry }
-import ./focus { Panel, find_handler, goes_to }
+import ./focus { Panel, find_handler, goes_to, is_nearest_willing }
 import ./invocation { Draft }
 import ./picker { Picker }
 import ./selection { Selection }
@@ -44,7 +44,7 @@ internal fn Prompt.for_command(
   registry: Registry<Action>,
   chain: [Panel<Action>],
 ) -> Prompt<Action> {
-  claim result.comes_from(registry, chain)
+  claim result.comes_from(registry, chain) and result.is_labeled(chain)
 
   var drafts = List<Draft<Action>>(), entries = List<(Text, Text)>()
   for _, command in registry.commands {
@@ -60,6 +60,8 @@ internal fn Prompt.for_argument(
   take draft: Draft<Action>,
   context: Context<Action>,
 ) -> Prompt<Action> {
+  claim result.is_labeled(context.focus_chain)
+
   parameter = draft.pending() else panic("a complete command needs no prompt")
   options = options_for(parameter.kind, context.selection.items, context.items)
   picker = Picker.new(options.map(option => (option.label(), option.detail())))
@@ -68,6 +70,7 @@ internal fn Prompt.for_argument(
 
 fn options_for(kind: Kind, selected: [Item], others: [Item]) -> List<Value> {
   claim every option in result { fits(option, kind) }
+  claim every option in result { option is :yes_no(_) | :choice(_) | :item(_) | :items([_]) }
   claim lists_each_once(result)
 
   match kind {
@@ -211,6 +214,41 @@ internal spec fn Prompt.follows(self, earlier: [Prompt<Action>], selection: Sele
     :which_command(drafts) => earlier.size == 0 and every draft in drafts { draft.values.size == 0 }
     :next_argument(draft, _) =>
       was_chosen(draft.command.action, draft.command.parameters, draft.values, earlier, selection)
+  }
+}
+
+// Whether this label and detail are those of what picking the entry would give.
+internal spec fn Prompt.describes(
+  self,
+  entry: Int,
+  label: Str,
+  detail: Str,
+  chain: [Panel<Action>],
+) -> Bool {
+  match @question {
+    :which_command(drafts) => drafts.get(entry) is some(draft)
+      and label == draft.command.title
+      and any depth, panel in chain {
+        detail == panel.title and is_nearest_willing(chain, draft.command.action, depth)
+      }
+    :next_argument(_, options) =>
+      options.get(entry) is some(option) and is_shown_as(option, label, detail)
+  }
+}
+
+internal spec fn is_shown_as(option: Value, label: Str, detail: Str) -> Bool {
+  match option {
+    :yes_no(true) => label == "Yes" and detail == ""
+    :yes_no(false) => label == "No" and detail == ""
+    :choice(text) => label == text and detail == ""
+    :item(item) | :items([item]) => label == item.label and detail == item.detail
+    else => false
+  }
+}
+
+internal spec fn Prompt.is_labeled(self, chain: [Panel<Action>]) -> Bool {
+  every entry, label in @picker.labels {
+    @picker.details.get(entry) is some(detail) and @describes(entry, label, detail, chain)
   }
 }
 

@@ -29,6 +29,8 @@ pub type Session<Action: Owned + Key + Copy> {
 }
   claim @prompt.comes_from(@registry, @context.focus_chain)
   claim every prompt in @earlier { prompt.comes_from(@registry, @context.focus_chain) }
+  claim @prompt.is_labeled(@context.focus_chain)
+  claim every prompt in @earlier { prompt.is_labeled(@context.focus_chain) }
   claim @prompt.is_needed(@context.selection)
   claim every prompt in @earlier { prompt.is_needed(@context.selection) }
   claim @prompt.follows(@earlier, @context.selection)
@@ -132,6 +134,18 @@ pub data View {
 
 // Returns what to draw, with the page of rows that has the highlight.
 pub fn Session.view(self, page_size: Size) -> View {
+  claim every row in result.rows { @shows(row) }
+  claim result.text == @prompt.picker.text and identical(result.refusal, @refusal)
+  claim result.row_count == @prompt.picker.matches.size
+
+  // The row that Enter would take is on the page.
+  claim if page_size > 0 and result.row_count > 0 {
+    result.highlighted is some(index)
+      and result.rows.get(index % page_size) is some(row)
+      and row.index == index
+      and row.is_highlighted
+  }
+
   // Nobody is asked for what their selection settles.
   claim if result.parameter is some(asked) { @context.selection.leaves_open(asked) }
 
@@ -151,6 +165,8 @@ pub fn Session.view(self, page_size: Size) -> View {
 
 // Returns up to `count` rows from the index `first` on, for a list that does its own scrolling.
 pub fn Session.rows(self, first: Size, count: Size) -> List<Row> {
+  claim every row in result { @shows(row) }
+
   @prompt.picker.rows(first, count)
 }
 
@@ -164,4 +180,11 @@ internal spec fn Session.remembers(self, before: Session<Action>) -> Bool {
 pub spec fn Session.has_chosen(self, issued: Invocation<Action>) -> Bool {
   prompts = @earlier + [@prompt]
   was_chosen(issued.action, issued.parameters, issued.values, prompts, @context.selection)
+}
+
+// Whether the row looks like what picking it would give, and has the right highlight and mark.
+pub spec fn Session.shows(self, row: Row) -> Bool {
+  @prompt.picker.draws(row)
+    and @prompt.picker.matches.get(row.index) is some(entry)
+    and @prompt.describes(entry, row.label, row.detail, @context.focus_chain)
 }
