@@ -28,6 +28,7 @@ internal type Picker {
 internal fn Picker.new(take entries: List<(Text, Text)>) -> Picker {
   claim result.labels.size == (old entries).size and result.details.size == (old entries).size
   claim every at, entry in old entries { (result.labels[at], result.details[at]) == entry }
+  claim result.is_untouched()
 
   var picker = Picker { labels: [], details: [], matches: [] }
   for entry, (label, detail) in take entries {
@@ -37,6 +38,15 @@ internal fn Picker.new(take entries: List<(Text, Text)>) -> Picker {
   }
 
   picker
+}
+
+// Whether nothing is typed or marked, and every entry has a row, with the first one highlighted.
+internal spec fn Picker.is_untouched(self) -> Bool {
+  @text == ""
+    and @marked.size == 0
+    and @highlight == 0
+    and @matches.size == @labels.size
+    and every row, entry in @matches { entry == row }
 }
 
 internal fn Picker.row_count(self) -> Size { @matches.size }
@@ -73,6 +83,15 @@ internal fn Picker.move_to(edit self, row: Int) {
 }
 
 internal fn Picker.toggle_mark(edit self) {
+  claim if @matches.get(@highlight) is some(entry) {
+    @marked
+      == if (old @marked).find(entry) is some(at) {
+        (old @marked).without(at)
+      } else {
+        old @marked + [entry]
+      }
+  }
+
   entry = @highlighted_entry() else return
   if @marked.find(entry) is some(at) { _ = @marked.remove(at) } else { @marked.push(entry) }
 }

@@ -45,6 +45,7 @@ internal fn Prompt.for_command(
   chain: [Panel<Action>],
 ) -> Prompt<Action> {
   claim result.comes_from(registry, chain) and result.is_labeled(chain)
+  claim result.picker.is_untouched()
 
   var drafts = List<Draft<Action>>(), entries = List<(Text, Text)>()
   for _, command in registry.commands {
@@ -60,7 +61,7 @@ internal fn Prompt.for_argument(
   take draft: Draft<Action>,
   context: Context<Action>,
 ) -> Prompt<Action> {
-  claim result.is_labeled(context.focus_chain)
+  claim result.is_labeled(context.focus_chain) and result.picker.is_untouched()
 
   parameter = draft.pending() else panic("a complete command needs no prompt")
   options = options_for(parameter.kind, context.selection.items, context.items)

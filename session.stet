@@ -4,7 +4,7 @@ import ./arguments { Refusal }
 import ./commands { Parameter, Registry }
 import ./focus { goes_to }
 import ./invocation { Invocation, is_complete }
-import ./picker { Row }
+import ./picker { Picker, Row }
 import ./prompt { Context, Prompt, was_chosen }
 
 pub type Input =
@@ -39,6 +39,7 @@ pub type Session<Action: Owned + Key + Copy> {
 // Opens the box. The session keeps the context, so it doesn't matter where the focus goes next.
 pub fn Session.open(registry: Registry<Action>, take context: Context<Action>) -> Session<Action> {
   claim identical(result.registry, registry) and identical(result.context, old context)
+  claim result.is_open and result.earlier.is_empty() and result.prompt.picker.is_untouched()
 
   Session {
     registry: proof_only(registry),
@@ -74,6 +75,21 @@ pub fn Session.handle(edit self, input: Input) -> Invocation<Action>? {
     identical(@earlier, old @earlier) and identical(@prompt.question, (old @prompt).question)
   }
 
+  // A prompt starts blank, and has no text or marks but those that it's given.
+  claim if @earlier.size > (old @earlier).size { @prompt.picker.is_untouched() }
+  claim if old @is_open and @earlier.size == (old @earlier).size {
+    is_edited_by(input, (old @prompt).picker, @prompt.picker)
+  }
+
+  // Enter always moves on from a valid answer. Otherwise it's refused, until the next input.
+  claim if old @is_open {
+    if input is :enter and (old @prompt).has_answer() {
+      @refusal is none and (result is not none or @earlier.size > (old @earlier).size)
+    } else {
+      (@refusal is not none) == (input is :enter)
+    }
+  }
+
   if not @is_open { return none }
 
   @refusal = none
@@ -95,6 +111,23 @@ pub fn Session.handle(edit self, input: Input) -> Invocation<Action>? {
   }
 
   none
+}
+
+// What an input may change in a prompt that it doesn't leave.
+spec fn is_edited_by(input: Input, before: Picker, after: Picker) -> Bool {
+  same_search = after.text == before.text and after.matches == before.matches
+  same_marks = after.marked == before.marked
+  match input {
+    :insert(text) => after.text == before.text + text and same_marks
+    :set_text(text) => after.text == text and same_marks
+    :backspace => after.text.bytes.is_prefix_of(before.text.bytes) and same_marks
+    :up | :down | :highlight(_) => same_search and same_marks
+    :toggle => same_search and after.highlight == before.highlight and every entry: Size {
+      before.matches.get(before.highlight) == entry
+        or after.marked.has(entry) == before.marked.has(entry)
+    }
+    :back | :enter | :escape => identical(after, before)
+  }
 }
 
 fn Session.step_forward(edit self) -> Invocation<Action>? {
