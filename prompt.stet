@@ -1,6 +1,6 @@
 // One question that the box asks, along with everything that's been done to answer it.
 
-import ./arguments { Item, Kind, Refusal, Value, distinct_items, fits, reads_as }
+import ./arguments { Item, Kind, Refusal, Value, distinct_items, first_of_each, fits, reads_as }
 import ./commands { Parameter, Registry }
 import ./focus { Panel, find_handler, goes_to, is_nearest_willing }
 import ./invocation { Draft }
@@ -46,9 +46,19 @@ internal fn Prompt.for_command(
 ) -> Prompt<Action> {
   claim result.comes_from(registry, chain) and result.is_labeled(chain)
   claim result.picker.is_untouched()
+  claim every action, _ in registry.commands {
+    if any panel in chain { panel.offers.has(action) } { result.lists_command(action) }
+  }
 
   var drafts = List<Draft<Action>>(), entries = List<(Text, Text)>()
   for _, command in registry.commands {
+    invariant entries.size == drafts.size
+    invariant every action, _ in registry.commands {
+      if not _rest.has(action) and any panel in chain { panel.offers.has(action) } {
+        any draft in drafts { draft.command.action == action }
+      }
+    }
+
     depth = find_handler(chain, command.action) else continue
     drafts.push(Draft.new(command, chain[depth].id))
     entries.push((command.title, chain[depth].title))
@@ -62,6 +72,7 @@ internal fn Prompt.for_argument(
   context: Context<Action>,
 ) -> Prompt<Action> {
   claim result.is_labeled(context.focus_chain) and result.picker.is_untouched()
+  claim result.lists_every_option(context)
 
   parameter = draft.pending() else panic("a complete command needs no prompt")
   options = options_for(parameter.kind, context.selection.items, context.items)
@@ -72,7 +83,7 @@ internal fn Prompt.for_argument(
 fn options_for(kind: Kind, selected: [Item], others: [Item]) -> List<Value> {
   claim every option in result { fits(option, kind) }
   claim every option in result { option is :yes_no(_) | :choice(_) | :item(_) | :items([_]) }
-  claim lists_each_once(result)
+  claim lists_each_once(result) and are_the_options(result, kind, selected + others)
 
   match kind {
     :text | :checked_text(_) | :integer(_, _) | :number(_, _) => []
@@ -250,6 +261,32 @@ internal spec fn is_shown_as(option: Value, label: Str, detail: Str) -> Bool {
 internal spec fn Prompt.is_labeled(self, chain: [Panel<Action>]) -> Bool {
   every entry, label in @picker.labels {
     @picker.details.get(entry) is some(detail) and @describes(entry, label, detail, chain)
+  }
+}
+
+internal spec fn Prompt.lists_command(self, action: Action) -> Bool {
+  @question is :which_command(drafts)
+    and @picker.labels.size == drafts.size
+    and any draft in drafts { draft.command.action == action }
+}
+
+internal spec fn Prompt.lists_every_option(self, context: Context<Action>) -> Bool {
+  :next_argument(draft, options) = @question else return true
+  @picker.labels.size == options.size
+    and draft.pending() is some(parameter)
+    and are_the_options(options, parameter.kind, context.selection.items + context.items)
+}
+
+spec fn are_the_options(options: [Value], kind: Kind, items: [Item]) -> Bool {
+  match kind {
+    :text | :checked_text(_) | :integer(_, _) | :number(_, _) => options.size == 0
+    :yes_no => options is [:yes_no(true), :yes_no(false)]
+    :choice(labels) => options.size == labels.size
+      and every at, label in labels { options[at] is :choice(listed) and listed == label }
+    :item(wanted) | :items(wanted) => options.size == first_of_each(items, wanted).size
+      and every at, item in first_of_each(items, wanted) {
+        options[at] is :item(listed) | :items([listed]) and listed == item
+      }
   }
 }
 

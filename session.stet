@@ -29,6 +29,8 @@ pub type Session<Action: Owned + Key + Copy> {
 }
   claim @prompt.comes_from(@registry, @context.focus_chain)
   claim every prompt in @earlier { prompt.comes_from(@registry, @context.focus_chain) }
+  claim @prompt.lists_every_option(@context)
+  claim every prompt in @earlier { prompt.lists_every_option(@context) }
   claim @prompt.is_labeled(@context.focus_chain)
   claim every prompt in @earlier { prompt.is_labeled(@context.focus_chain) }
   claim @prompt.is_needed(@context.selection)
@@ -40,6 +42,13 @@ pub type Session<Action: Owned + Key + Copy> {
 pub fn Session.open(registry: Registry<Action>, take context: Context<Action>) -> Session<Action> {
   claim identical(result.registry, registry) and identical(result.context, old context)
   claim result.is_open and result.earlier.is_empty() and result.prompt.picker.is_untouched()
+
+  // No command that a panel offers is left out.
+  claim every action, _ in registry.commands {
+    if any panel in result.context.focus_chain { panel.offers.has(action) } {
+      result.prompt.lists_command(action)
+    }
+  }
 
   Session {
     registry: proof_only(registry),
