@@ -105,6 +105,14 @@ internal fn Prompt.takes_several(self) -> Bool {
 }
 
 internal fn Prompt.trail(self) -> List<Text> {
+  claim if @question is :next_argument(draft, _) {
+    result.size == 1 + draft.values.size
+      and result[0] == draft.command.title
+      and every at, value in draft.values { result[1 + at] == value.label() }
+  } else {
+    result.size == 0
+  }
+
   :next_argument(draft, _) = @question else return []
   [draft.command.title] + draft.values.map(value => value.label())
 }

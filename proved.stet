@@ -3,7 +3,7 @@
 import ./commands { Registry }
 import ./focus { goes_to }
 import ./invocation { Invocation, is_complete }
-import ./prompt { Context }
+import ./prompt { Context, is_shown_as }
 import ./session { Input, Session, View }
 
 // Opens a box, gives it any inputs at all, and returns everything that it issues.
@@ -32,6 +32,43 @@ pub fn issued_by(
   }
 
   all
+}
+
+// What an app sees of one Enter.
+pub data Step { before: View, issued: Invocation<Int>?, after: View }
+
+// These claims are in terms of what's drawn, so they can't share a mistake with Session's own about
+// which entry a row stands for.
+pub fn press_enter(edit session: Session<Int>, page_size: Size) -> Step {
+  require session.is_open
+
+  // The command that's issued, or whose arguments are now asked for, is the highlighted one.
+  claim every row in result.before.rows {
+    if row.is_highlighted and result.before.parameter is none {
+      if result.issued is some(issued) {
+        session.registry.commands.get(issued.action)?.title == row.label
+      } else {
+        result.after.trail.first() == row.label
+      }
+    }
+  }
+
+  // So is the item, option or yes or no that's issued, or added to the trail.
+  claim every row in result.before.rows {
+    if row.is_highlighted
+        and result.before.parameter?.kind is some(:item(_) | :choice(_) | :yes_no) {
+      if result.issued is some(issued) {
+        issued.values.get(result.before.trail.size - 1) is some(value)
+          and is_shown_as(value, row.label, row.detail)
+      } else {
+        result.after.trail.get(result.before.trail.size) == row.label
+      }
+    }
+  }
+
+  before = session.view(page_size)
+  issued = session.handle(:enter)
+  Step { before, issued, after: session.view(page_size) }
 }
 
 // Presses Enter, and then takes any inputs, however much further they lead, until they have stepped
