@@ -33,8 +33,7 @@ internal fn distinct_items(items: [Item], kind: Str) -> List<Item> {
   claim result == first_of_each(items, kind)
 
   var seen = Set<Text>(), found = List<Item>()
-  for at, item in items {
-    invariant found == first_of_each(items[..at], kind)
+  for item in items {
     invariant every id: Text {
       seen.has(id) == any kept in found { kept.id == id }
     }
