@@ -44,6 +44,13 @@ pub type Registry<Action: Owned + Key + Copy> {
   pub readonly commands: Map<Action, Command<Action>>,
 }
   claim every action, command in @commands { command.action == action }
+  claim every _, command in @commands { has_distinct_names(command.parameters) }
+
+pub spec fn has_distinct_names(parameters: [Parameter]) -> Bool {
+  every at, parameter in parameters {
+    every before in 0..at { parameters[before].name != parameter.name }
+  }
+}
 
 pub fn Registry.new() -> Registry<Action> { Registry { commands: Map() } }
 
@@ -61,6 +68,8 @@ pub fn Registry.add(edit self, take command: Command<Action>) fails BadCommand {
 }
 
 fn Registry.flaw_in(self, command: Command<Action>) -> Flaw? {
+  claim if result is none { has_distinct_names(command.parameters) }
+
   if @commands.has(command.action) { return :repeated_action }
 
   for at, parameter in command.parameters {

@@ -2,7 +2,7 @@
 // can make an Invocation, so code that's handed one needn't check it.
 
 import ./arguments { Item, Value, fits }
-import ./commands { Command, Parameter }
+import ./commands { Command, Parameter, has_distinct_names }
 import ./selection { Selection }
 
 pub type Invocation<Action: Owned + Key + Copy> {
@@ -19,6 +19,13 @@ pub spec fn is_complete(values: [Value], parameters: [Parameter]) -> Bool {
 }
 
 pub fn Invocation.get(self, name: Str) -> read Value? {
+  claim (result is none) == every parameter in @parameters { parameter.name != name }
+  claim if has_distinct_names(@parameters) {
+    every at, parameter in @parameters {
+      if parameter.name == name { identical(result, some(@values[at])) }
+    }
+  }
+
   @values[try @parameters.find_where(parameter => parameter.name == name)]
 }
 
@@ -28,6 +35,7 @@ pub fn Invocation.get(self, name: Str) -> read Value? {
 // Reads a :text or a :checked_text.
 pub fn Invocation.text(self, name: Str) -> Text {
   require @get(name) is some(:text(_))
+  claim @get(name) is some(:text(held)) and result == held
 
   some(:text(text)) = @get(name) else panic("the argument isn't a text")
   text
@@ -35,6 +43,7 @@ pub fn Invocation.text(self, name: Str) -> Text {
 
 pub fn Invocation.integer(self, name: Str) -> Int {
   require @get(name) is some(:integer(_))
+  claim @get(name) is some(:integer(held)) and result == held
 
   some(:integer(integer)) = @get(name) else panic("the argument isn't an integer")
   integer
@@ -42,6 +51,7 @@ pub fn Invocation.integer(self, name: Str) -> Int {
 
 pub fn Invocation.number(self, name: Str) -> F64 {
   require @get(name) is some(:number(_))
+  claim @get(name) is some(:number(held)) and identical(result, held)
 
   some(:number(number)) = @get(name) else panic("the argument isn't a number")
   number
@@ -49,6 +59,7 @@ pub fn Invocation.number(self, name: Str) -> F64 {
 
 pub fn Invocation.yes_no(self, name: Str) -> Bool {
   require @get(name) is some(:yes_no(_))
+  claim @get(name) is some(:yes_no(held)) and result == held
 
   some(:yes_no(is_yes)) = @get(name) else panic("the argument isn't a yes or a no")
   is_yes
@@ -56,6 +67,7 @@ pub fn Invocation.yes_no(self, name: Str) -> Bool {
 
 pub fn Invocation.choice(self, name: Str) -> Text {
   require @get(name) is some(:choice(_))
+  claim @get(name) is some(:choice(held)) and result == held
 
   some(:choice(option)) = @get(name) else panic("the argument isn't a choice")
   option
@@ -63,6 +75,7 @@ pub fn Invocation.choice(self, name: Str) -> Text {
 
 pub fn Invocation.item(self, name: Str) -> Item {
   require @get(name) is some(:item(_))
+  claim @get(name) is some(:item(held)) and result == held
 
   some(:item(item)) = @get(name) else panic("the argument isn't one item")
   item
@@ -70,6 +83,7 @@ pub fn Invocation.item(self, name: Str) -> Item {
 
 pub fn Invocation.items(self, name: Str) -> List<Item> {
   require @get(name) is some(:items(_))
+  claim @get(name) is some(:items(held)) and result == held
 
   some(:items(items)) = @get(name) else panic("the argument isn't a list of items")
   items

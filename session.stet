@@ -62,6 +62,7 @@ pub fn Session.handle(edit self, input: Input) -> Invocation<Action>? {
   claim identical(@registry, old @registry) and identical(@context, old @context)
   claim if result is some(issued) {
     @registry.commands.get(issued.action) is some(command)
+      and identical(issued.parameters, command.parameters)
       and is_complete(issued.values, command.parameters)
       and goes_to(@context.focus_chain, issued.action, issued.panel)
   }
