@@ -103,7 +103,16 @@ internal fn Draft.new(take command: Command<Action>, take panel: Text) -> Draft<
 }
 
 // Returns the first parameter that has no value yet.
-internal fn Draft.pending(self) -> read Parameter? { @command.parameters.get(@values.size) }
+internal fn Draft.pending(self) -> read Parameter? {
+  claim if result is some(parameter) {
+    @values.size < @command.parameters.size
+      and identical(parameter, @command.parameters[@values.size])
+  } else {
+    is_complete(@values, @command.parameters)
+  }
+
+  @command.parameters.get(@values.size)
+}
 
 internal fn Draft.supply(edit self, take value: Value) {
   proved require @pending() is some(parameter) and fits(value, parameter.kind)

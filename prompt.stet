@@ -96,6 +96,12 @@ fn options_for(kind: Kind, selected: [Item], others: [Item]) -> List<Value> {
 
 // Returns what's being asked for, or none if that's the command itself.
 internal fn Prompt.parameter(self) -> read Parameter? {
+  claim if @question is :next_argument(draft, _) {
+    identical(result, draft.pending())
+  } else {
+    result is none
+  }
+
   :next_argument(draft, _) = @question else return none
   draft.pending()
 }

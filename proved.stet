@@ -42,6 +42,8 @@ pub data Step { before: View, issued: Invocation<Int>?, after: View }
 pub fn press_enter(edit session: Session<Int>, page_size: Size) -> Step {
   require session.is_open
 
+  claim identical(result.before, (old session).view(page_size))
+
   // The command that's issued, or whose arguments are now asked for, is the highlighted one.
   claim every row in result.before.rows {
     if row.is_highlighted and result.before.parameter is none {

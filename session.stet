@@ -208,7 +208,8 @@ pub fn Session.view(self, page_size: Size) -> View {
 
 // Returns up to `count` rows from the index `first` on, for a list that does its own scrolling.
 pub fn Session.rows(self, first: Size, count: Size) -> List<Row> {
-  claim every row in result { @shows(row) }
+  claim result.size == max(0, min(count, @prompt.picker.matches.size - first))
+  claim every at, row in result { row.index == first + at and @shows(row) }
 
   @prompt.picker.rows(first, count)
 }
