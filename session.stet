@@ -27,16 +27,8 @@ pub type Session<Action: Owned + Key + Copy> {
   refusal: Refusal? = none,
   pub readonly is_open: Bool = true,
 }
-  claim @prompt.comes_from(@registry, @context.focus_chain)
-  claim every prompt in @earlier { prompt.comes_from(@registry, @context.focus_chain) }
-  claim @prompt.lists_every_option(@context)
-  claim every prompt in @earlier { prompt.lists_every_option(@context) }
-  claim @prompt.is_labeled(@context.focus_chain)
-  claim every prompt in @earlier { prompt.is_labeled(@context.focus_chain) }
-  claim @prompt.is_needed(@context.selection)
-  claim every prompt in @earlier { prompt.is_needed(@context.selection) }
-  claim @prompt.follows(@earlier, @context.selection)
-  claim every at, prompt in @earlier { prompt.follows(@earlier[..at], @context.selection) }
+  claim @prompt.is_valid(@earlier, @registry, @context)
+  claim every at, prompt in @earlier { prompt.is_valid(@earlier[..at], @registry, @context) }
 
 // Opens the box. The session keeps the context, so it doesn't matter where the focus goes next.
 pub fn Session.open(registry: Registry<Action>, take context: Context<Action>) -> Session<Action> {

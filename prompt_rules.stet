@@ -1,0 +1,188 @@
+// The terms that claims use of a prompt: what it lists, how it shows that, and what it chooses.
+
+part of prompt
+
+// What's true of each of a session's prompts, given those that led to it.
+internal spec fn Prompt.is_valid(
+  self,
+  earlier: [Prompt<Action>],
+  registry: Registry<Action>,
+  context: Context<Action>,
+) -> Bool {
+  @comes_from(registry, context.focus_chain)
+    and @is_needed(context.selection)
+    and @lists_every_option(context)
+    and @is_labeled(context.focus_chain)
+    and @follows(earlier, context.selection)
+}
+
+// Whether each command that this prompt can lead to is as registered, and is going to its handler.
+internal spec fn Prompt.comes_from(
+  self,
+  registry: Registry<Action>,
+  chain: [Panel<Action>],
+) -> Bool {
+  match @question {
+    :which_command(drafts) => every draft in drafts { is_routed(draft, registry, chain) }
+    :next_argument(draft, _) => is_routed(draft, registry, chain)
+  }
+}
+
+spec fn is_routed<Action: Owned + Key + Copy>(
+  draft: Draft<Action>,
+  registry: Registry<Action>,
+  chain: [Panel<Action>],
+) -> Bool {
+  identical(registry.commands.get(draft.command.action), some(draft.command))
+    and goes_to(chain, draft.command.action, draft.panel)
+}
+
+// Whether it asks for something that the selection doesn't settle.
+internal spec fn Prompt.is_needed(self, selection: Selection) -> Bool {
+  if @parameter() is some(parameter) { selection.leaves_open(parameter) } else { true }
+}
+
+internal spec fn Prompt.lists_command(self, action: Action) -> Bool {
+  @question is :which_command(drafts)
+    and @picker.labels.size == drafts.size
+    and any draft in drafts { draft.command.action == action }
+}
+
+internal spec fn Prompt.lists_every_option(self, context: Context<Action>) -> Bool {
+  :next_argument(draft, options) = @question else return true
+  @picker.labels.size == options.size
+    and draft.pending() is some(parameter)
+    and are_the_options(options, parameter.kind, context.selection.items + context.items)
+}
+
+spec fn are_the_options(options: [Value], kind: Kind, items: [Item]) -> Bool {
+  match kind {
+    :text | :checked_text(_) | :integer(_, _) | :number(_, _) => options.size == 0
+    :yes_no => options is [:yes_no(true), :yes_no(false)]
+    :choice(labels) => options.size == labels.size
+      and every at, label in labels { options[at] is :choice(listed) and listed == label }
+    :item(wanted) | :items(wanted) => options.size == first_of_each(items, wanted).size
+      and every at, item in first_of_each(items, wanted) {
+        options[at] is :item(listed) | :items([listed]) and listed == item
+      }
+  }
+}
+
+// Whether no two rows that can be marked stand for the same item.
+spec fn lists_each_once(options: [Value]) -> Bool {
+  every at, option in options {
+    every before in 0..at {
+      if option is :items([item]) and options[before] is :items([other]) { item.id != other.id }
+    }
+  }
+}
+
+internal spec fn Prompt.is_labeled(self, chain: [Panel<Action>]) -> Bool {
+  every entry, label in @picker.labels {
+    @picker.details.get(entry) is some(detail) and @describes(entry, label, detail, chain)
+  }
+}
+
+// Whether this label and detail are those of what picking the entry would give.
+internal spec fn Prompt.describes(
+  self,
+  entry: Int,
+  label: Str,
+  detail: Str,
+  chain: [Panel<Action>],
+) -> Bool {
+  match @question {
+    :which_command(drafts) => drafts.get(entry) is some(draft)
+      and label == draft.command.title
+      and any depth, panel in chain {
+        detail == panel.title and is_nearest_willing(chain, draft.command.action, depth)
+      }
+    :next_argument(_, options) =>
+      options.get(entry) is some(option) and is_shown_as(option, label, detail)
+  }
+}
+
+internal spec fn is_shown_as(option: Value, label: Str, detail: Str) -> Bool {
+  match option {
+    :yes_no(true) => label == "Yes" and detail == ""
+    :yes_no(false) => label == "No" and detail == ""
+    :choice(text) => label == text and detail == ""
+    :item(item) | :items([item]) => label == item.label and detail == item.detail
+    else => false
+  }
+}
+
+// Whether this command's row is the highlighted one.
+internal spec fn Prompt.chooses_command(self, action: Action) -> Bool {
+  @question is :which_command(drafts)
+    and @picker.matches.get(@picker.highlight) is some(entry)
+    and drafts.get(entry) is some(draft)
+    and draft.command.action == action
+}
+
+// Whether this value is what's been typed, marked or highlighted.
+internal spec fn Prompt.chooses(self, value: Value) -> Bool {
+  :next_argument(draft, options) = @question else return false
+  parameter = draft.command.parameters.get(draft.values.size) else return false
+  match parameter.kind {
+    :text | :checked_text(_) | :integer(_, _) | :number(_, _) =>
+      reads_as(@picker.text, parameter.kind, value)
+    :items(_) if @picker.marked.size > 0 => value is :items(items)
+      and items.size == @picker.marked.size
+      and every at, entry in @picker.marked {
+        options.get(entry) is some(:items([item])) and item == items[at]
+      }
+    :yes_no | :choice(_) | :item(_) | :items(_) => {
+      entry = @picker.matches.get(@picker.highlight) else return false
+      identical(options.get(entry), some(value))
+    }
+  }
+}
+
+// Whether a row is highlighted, or some are marked, or the text is valid.
+internal spec fn Prompt.has_answer(self) -> Bool {
+  if @question is :which_command(_) {
+    @picker.matches.size > 0
+  } else {
+    any value: Value { @chooses(value) }
+  }
+}
+
+// Whether all that it takes as decided was chosen in the earlier prompts, or selected.
+internal spec fn Prompt.follows(self, earlier: [Prompt<Action>], selection: Selection) -> Bool {
+  match @question {
+    :which_command(drafts) => earlier.size == 0 and every draft in drafts { draft.values.size == 0 }
+    :next_argument(draft, _) =>
+      was_chosen(draft.command.action, draft.command.parameters, draft.values, earlier, selection)
+  }
+}
+
+// Whether these prompts, as they stand, and the selection account for a command and its arguments.
+internal spec fn was_chosen<Action: Owned + Key + Copy>(
+  action: Action,
+  parameters: [Parameter],
+  values: [Value],
+  prompts: [Prompt<Action>],
+  selection: Selection,
+) -> Bool {
+  prompts.size > 0
+    and prompts[0].chooses_command(action)
+    and (every step in 1..prompts.size { prompts[step].is_answered_in(parameters, values) })
+    and every at, value in values {
+      (parameters.get(at) is some(parameter) and selection.settles(parameter, value))
+        or any prompt in prompts { prompt.position() == at }
+    }
+}
+
+// Which of its command's arguments it asks for.
+spec fn Prompt.position(self) -> Int? {
+  if @question is :next_argument(draft, _) { draft.values.size } else { none }
+}
+
+// Whether the parameter that it asks for has the value that it chooses.
+spec fn Prompt.is_answered_in(self, parameters: [Parameter], values: [Value]) -> Bool {
+  @question is :next_argument(draft, _)
+    and identical(draft.command.parameters, parameters)
+    and values.get(draft.values.size) is some(value)
+    and @chooses(value)
+}
