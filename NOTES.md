@@ -4,6 +4,7 @@
 - **What if a panel closes, or an item is deleted, while the box is open?** The spec fixes the target at the moment the box opened, so a session never looks at the app again. Sending "Close" on to the window because the editor has gone would do something that the person didn't choose. The app should drop the session, or ignore an invocation for what's gone.
 - **What makes a panel "willing"?** Here, that it listed the command among its offers when the box opened. A panel can't veto a command for its ancestors. A modal dialog gets that effect by leaving them out of the chain.
 - **When does the selection "settle" an argument?** Here, only if the developer marked the parameter `from_selection`, and the selection leaves no choice. Otherwise a selected folder could silently become the destination of a move.
+- **Should "strasse" find "Straße"?** Today it doesn't. The search ignores case a letter at a time, so it misses a letter whose capital is two, such as ß or the ligature ﬁ, when those two are typed. Matching them would take a folded copy of every label.
 
 ## Rules that must always hold
 1. A command is never issued with a missing or wrongly typed argument.
@@ -15,7 +16,7 @@
 
 ## Other rules
 - A command that no panel in the chain offers isn't listed. An offer of an action that isn't registered is ignored.
-- With nothing typed, rows keep the order they were given in. Otherwise the best match is first. The search reads labels only, and ignores case and accents.
+- With nothing typed, rows keep the order they were given in. Otherwise every match is listed, with the best first, and a tie goes to the shorter label and then to the earlier one. The search reads labels only, and ignores case and accents.
 - The highlight returns to the first row when the text changes, but not when it's set to what it already was.
 - Up and Down wrap around. Highlighting a row that doesn't exist does nothing.
 - Arguments are asked for in the order of their parameters. None is optional or has a default.
