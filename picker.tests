@@ -29,6 +29,22 @@ test "a label is found by its own text, in any case" {
   expect picker.shown() == [label]
 }
 
+test "any kind of space separates the words of a search" {
+  spaces = List
+    .filled_by(0x3001, code => Char.of(u32(code)) else panic("a surrogate"))
+    .filter(c => c.is_space())
+  expect spaces.has('\u{a0}') and spaces.has('\u{3000}')
+
+  space = each(spaces)
+  var picker = menu()
+  picker.set_text("file{space}open{space}")
+  expect picker.shown() == ["Open file"]
+  expect picker.rows(0, 1)[0].matched == [0, 1, 2, 3, 5, 6, 7, 8]
+
+  picker.set_text("{space}")
+  expect picker.shown() == menu().shown()
+}
+
 test "the highlight wraps around, and stays on a row" {
   var picker = menu()
   picker.move_by(-1)
