@@ -127,4 +127,5 @@ internal fn Picker.rows(self, first: Size, count: Size) -> List<Row> {
 }
 
 // A capital would make the search respect case, and "Open File" would miss "Open file".
-fn query_for(text: Str) -> fuzzy.Query { fuzzy.query(unicode.lower(text)) }
+// extra/fuzzy only splits words at ASCII spaces.
+fn query_for(text: Str) -> fuzzy.Query { fuzzy.query(unicode.words(unicode.lower(text)).join(" ")) }
