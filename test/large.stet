@@ -1,10 +1,13 @@
-// Runs a session in a very large app, and prints how long each step takes.
+// Runs a session in a very large app, and prints how long each step takes. It fails if one hangs.
 
 import palette { Command, Context, Input, Item, Panel, Parameter, Registry, Selection, Session }
 
 const command_count = 10_000
 const panel_count = 50
 const file_count = 500_000
+
+// Some 20 times the slowest step, so that it catches a wrong algorithm and not a slow machine.
+const step_limit = 5s
 
 fn large_registry() -> Registry<Int> {
   var registry = Registry<Int>.new()
@@ -36,7 +39,9 @@ fn large_context() -> Context<Int> {
 fn timed(name: Str, step: fn()) {
   start = Clock.monotonic()
   step()
-  Console.print("{name}: {(Clock.monotonic() - start).ms()} ms")
+  elapsed = Clock.monotonic() - start
+  Console.print("{name}: {elapsed.ms()} ms")
+  if elapsed > step_limit { panic("a step took too long") }
 }
 
 fn send(edit session: Session<Int>, name: Str, input: Input) {
@@ -55,6 +60,16 @@ fn expect_issued(edit session: Session<Int>, action: Int, panel: Str, files: [It
 
 fn expect_rows(session: Session<Int>, count: Size) {
   if session.view(0).row_count != count { panic("the number of rows is wrong") }
+}
+
+fn paste_into_search(registry: Registry<Int>) {
+  items =
+    List.filled_by(100_000, n => Item { kind: "file", id: "{n}", label: "папка/файл_{n}.txt" })
+  panel = Panel<Int> { id: "window", title: "Window", offers: [0] }
+  var session = Session.open(registry, Context { focus_chain: [panel], items })
+  _ = session.handle(:enter)
+  send(edit session, "paste numbers", :set_text(List.filled_by(150_000, n => "{n}").join("\n")))
+  expect_rows(session, 0)
 }
 
 fn main() {
@@ -82,4 +97,6 @@ fn main() {
   send(edit session, "fill in every file", :enter)
   send(edit session, "type a note on them", :insert("done"))
   expect_issued(edit session, 0, "0", context.items)
+
+  paste_into_search(registry)
 }
