@@ -62,14 +62,28 @@ fn expect_rows(session: Session<Int>, count: Size) {
   if session.view(0).row_count != count { panic("the number of rows is wrong") }
 }
 
-fn paste_into_search(registry: Registry<Int>) {
-  items =
-    List.filled_by(100_000, n => Item { kind: "file", id: "{n}", label: "папка/файл_{n}.txt" })
+// Whatever is pasted, and whatever the labels' alphabet, a search stays quick and finds the rows
+// that a short text with the same meaning does.
+fn paste_into_search(registry: Registry<Int>, folder: Str) {
+  items = List.filled_by(100_000, n => Item { kind: "file", id: "{n}", label: "{folder}/{n}.txt" })
   panel = Panel<Int> { id: "window", title: "Window", offers: [0] }
   var session = Session.open(registry, Context { focus_chain: [panel], items })
   _ = session.handle(:enter)
-  send(edit session, "paste numbers", :set_text(List.filled_by(150_000, n => "{n}").join("\n")))
-  expect_rows(session, 0)
+
+  pastes: List<(Text, Text, Text)> = [
+    ("a column that matches", "0\n1\n".repeat(250_000), "0 1"),
+    ("numbers", List.filled_by(150_000, n => "{n}").join("\n"), "?"),
+    ("prose", "once upon a time ".repeat(60_000), "?"),
+    ("one word", "t".repeat(1_000_000), "?"),
+    ("spaces", " ".repeat(1_000_000), ""),
+  ]
+
+  for (name, pasted, short) in pastes {
+    _ = session.handle(:set_text(short))
+    expected = session.rows(0, items.size)
+    send(edit session, "paste {name} among {folder}/", :set_text(pasted))
+    if session.rows(0, items.size) != expected { panic("the rows are wrong") }
+  }
 }
 
 fn main() {
@@ -98,5 +112,6 @@ fn main() {
   send(edit session, "type a note on them", :insert("done"))
   expect_issued(edit session, 0, "0", context.items)
 
-  paste_into_search(registry)
+  paste_into_search(registry, "src")
+  paste_into_search(registry, "папка")
 }
