@@ -17,7 +17,7 @@
 ## Other rules
 - A command that no panel in the chain offers isn't listed. An offer of an action that isn't registered is ignored.
 - With nothing typed, rows keep the order they were given in. Otherwise every match is listed, with the best first, and a tie goes to the shorter label and then to the earlier one. The search reads labels only, and ignores case and accents.
-- Any kind of space separates the words of a search. A label has to match them all, in any order.
+- Any kind of space separates the words of a search. A label has to match them all, in any order, and a word that's typed twice counts once.
 - The highlight returns to the first row when the text changes, but not when it's set to what it already was.
 - Up and Down wrap around. Highlighting a row that doesn't exist does nothing.
 - Arguments are asked for in the order of their parameters. None is optional or has a default.

@@ -61,7 +61,7 @@ internal fn Picker.set_text(edit self, text: Str) {
   // A text field may report the text that it was just given, which mustn't move the highlight.
   if text == @text { return }
 
-  @matches = query_for(text).best_match_indexes(@labels, @labels.size)
+  @matches = search(@labels, text)
   @highlight = 0
   @text = text
 }
@@ -109,7 +109,9 @@ internal fn Picker.rows(self, first: Size, count: Size) -> List<Row> {
   claim result.size == max(0, min(count, @matches.size - first))
   claim every at, row in result { row.index == first + at and @draws(row) }
 
-  query = query_for(@text)
+  if @matches.is_empty() { return [] }
+
+  query = query_for(words_of(@text))
   var rows = List<Row>()
   for index in first..min(first + count, @matches.size) {
     entry = @matches[index]
@@ -126,6 +128,27 @@ internal fn Picker.rows(self, first: Size, count: Size) -> List<Row> {
   rows
 }
 
-// A capital would make the search respect case, and "Open File" would miss "Open file".
-// extra/fuzzy only splits words at ASCII spaces.
-fn query_for(text: Str) -> fuzzy.Query { fuzzy.query(unicode.words(unicode.lower(text)).join(" ")) }
+// Returns the entries whose labels match, with the best first.
+fn search(labels: [Text], text: Str) -> List<Size> {
+  words = words_of(text)
+
+  // A search can cost as much as its words times the labels, even if nothing matches. More words
+  // never match more labels, so a long paste is usually ruled out by its first few.
+  var count = 8
+  loop {
+    matches = query_for(words.first_items(count)).best_match_indexes(labels, labels.size)
+    if matches.is_empty() or count >= words.size { return matches }
+    count *= 2
+  }
+}
+
+// Returns each word once, in lower case. A capital would make the search respect case, and
+// "Open File" would miss "Open file".
+fn words_of(text: Str) -> List<Text> {
+  lower = unicode.lower(text)
+  var words = Set<Text>()
+  for word in unicode.words(lower) { words.add(word) }
+  words.keys()
+}
+
+fn query_for(words: [Text]) -> fuzzy.Query { fuzzy.query(words.join(" ")) }

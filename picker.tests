@@ -45,6 +45,23 @@ test "any kind of space separates the words of a search" {
   expect picker.shown() == menu().shown()
 }
 
+test "every word has to match, however many there are" {
+  words = List.filled_by(each(1..=40), n => "{Char.of(u32(0x4e00 + n)) else panic("a surrogate")}")
+  whole = words.join("")
+  var picker = picker_of([words[..words.size - 1].join(""), whole, words[1..].join("")])
+  picker.set_text(words.join(" "))
+  expect picker.shown() == [whole]
+  expect picker.rows(0, 1)[0].matched.size == words.size
+}
+
+test "a word that's typed twice counts once" {
+  var picker = picker_of(["xa b", "a xb", "xb a", "b xa"])
+  picker.set_text("a b")
+  once = picker.rows(0, 9)
+  picker.set_text(each("a A a b", "a b b b"))
+  expect picker.rows(0, 9) == once
+}
+
 test "the highlight wraps around, and stays on a row" {
   var picker = menu()
   picker.move_by(-1)

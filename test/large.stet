@@ -6,7 +6,7 @@ const command_count = 10_000
 const panel_count = 50
 const file_count = 500_000
 
-// Some 20 times the slowest step, so that it catches a wrong algorithm and not a slow machine.
+// Some ten times the slowest step, so that it catches a wrong algorithm and not a slow machine.
 const step_limit = 5s
 
 fn large_registry() -> Registry<Int> {

@@ -79,9 +79,16 @@ fn has_in_order(label: Str, word: Str) -> Bool {
   found == word.size
 }
 
+// What's searched for: each word once, in lower case.
+fn Model.searched(self) -> Text {
+  var words = List<Text>()
+  for word in @screen.text.lower_ascii().words() { words.push_unique(word) }
+  words.join(" ")
+}
+
 // A tie goes to the shorter label, and then to the earlier one.
 fn Model.lines(self) -> List<Line> {
-  typed = @screen.text.lower_ascii()
+  typed = @searched()
   if typed.is_blank() { return @all_lines() }
 
   query = fuzzy.query(typed)
@@ -219,7 +226,7 @@ fn Model.view(self, page_size: Size) -> View {
       index,
       label: line.label,
       detail: line.detail,
-      matched: fuzzy.query(@screen.text.lower_ascii()).match_offsets(line.label),
+      matched: fuzzy.query(@searched()).match_offsets(line.label),
       is_highlighted: index == @screen.row,
       is_marked: line.pick is :one_of_several(item) and @screen.marked.has(item),
     })
@@ -302,7 +309,7 @@ fn random_context(edit rng: random.Rng, actions: [Int]) -> Context<Int> {
 }
 
 fn random_input(edit rng: random.Rng) -> Input {
-  text = one_of(edit rng, ["", "a", "b", "A", "B", "aB", " ", "1", "7", "2.5"])
+  text = one_of(edit rng, ["", "a", "b", "A", "B", "aB", " ", "b a b", "1", "7", "2.5"])
   match rng.below(100) {
     0 => :escape
     1..=30 => :enter
