@@ -86,6 +86,16 @@ fn paste_into_search(registry: Registry<Int>, folder: Str) {
   }
 }
 
+fn open_with_many_commands() {
+  count = 150_000
+  offers = List.filled_by(count, n => "editor.action.{n}")
+  var registry = Registry<Text>.new()
+  for action in offers { registry.add(Command { action, title: action }) }
+
+  context = Context { focus_chain: [Panel { id: "window", title: "Window", offers }] }
+  timed("open with {count} commands", () => { _ = Session.open(registry, context) })
+}
+
 fn main() {
   registry = large_registry()
   context = large_context()
@@ -114,4 +124,5 @@ fn main() {
 
   paste_into_search(registry, "src")
   paste_into_search(registry, "папка")
+  open_with_many_commands()
 }
