@@ -86,14 +86,27 @@ fn paste_into_search(registry: Registry<Int>, folder: Str) {
   }
 }
 
+// Opening stays quick however the offers are spread over the panels, and if none is registered.
 fn open_with_many_commands() {
   count = 150_000
-  offers = List.filled_by(count, n => "editor.action.{n}")
+  actions = List.filled_by(count, n => "editor.action.{n}")
   var registry = Registry<Text>.new()
-  for action in offers { registry.add(Command { action, title: action }) }
+  for action in actions { registry.add(Command { action, title: action }) }
 
-  context = Context { focus_chain: [Panel { id: "window", title: "Window", offers }] }
-  timed("open with {count} commands", () => { _ = Session.open(registry, context) })
+  chains: List<(Text, List<List<Text>>, Size)> = [
+    ("a panel for each", actions.map(action => [action]), count),
+    ("one panel for all", [actions], count),
+    ("panels that offer nothing", List.filled_by(count, _ => List<Text>()), 0),
+    ("other offers", [actions.map(action => action.upper_ascii())], 0),
+  ]
+
+  for (name, offers, row_count) in chains {
+    focus_chain = offers.map(offered => Panel<Text> { id: "", title: "", offers: offered })
+    timed("open {count} commands with {name}", () => {
+      session = Session.open(registry, Context { focus_chain })
+      if session.view(0).row_count != row_count { panic("the number of rows is wrong") }
+    })
+  }
 }
 
 fn main() {
