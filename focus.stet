@@ -29,16 +29,32 @@ pub spec fn goes_to<Action: Owned + Key + Copy>(
   }
 }
 
-// Returns the position in the chain of the panel that would handle the action.
-internal fn find_handler<Action: Owned + Key + Copy>(
-  chain: [Panel<Action>],
-  action: Action,
-) -> Size? {
-  claim if result is some(depth) {
-    is_nearest_willing(chain, action, depth)
-  } else {
-    every panel in chain { not panel.offers.has(action) }
+// Returns, for each action that's offered, the position in the chain of the panel that would handle
+// it.
+internal fn find_handlers<Action: Owned + Key + Copy>(chain: [Panel<Action>]) -> Map<Action, Size> {
+  claim every action, depth in result { is_nearest_willing(chain, action, depth) }
+  claim every panel in chain {
+    every action in panel.offers { result.has(action) }
   }
 
-  chain.find_where(panel => panel.offers.has(action))
+  var handlers = Map<Action, Size>()
+  for depth, panel in chain {
+    invariant every action, found in handlers { is_nearest_willing(chain, action, found) }
+    invariant every nearer in 0..depth {
+      every action in chain[nearer].offers { handlers.has(action) }
+    }
+
+    for at, action in panel.offers {
+      invariant every known, found in handlers { is_nearest_willing(chain, known, found) }
+      invariant every nearer in 0..depth {
+        every known in chain[nearer].offers { handlers.has(known) }
+      }
+
+      invariant every before in 0..at { handlers.has(panel.offers[before]) }
+
+      if not handlers.has(action) { handlers[action] = depth }
+    }
+  }
+
+  handlers
 }

@@ -8,12 +8,12 @@ const chain: List<Panel<Action>> = [
 ]
 
 test "the innermost panel that offers a command handles it" {
-  expect find_handler(chain, Action.close) == 0
-  expect find_handler(chain, Action.save) == 1
-  expect find_handler(chain, Action.quit) == 3
+  expect find_handlers(chain).get(Action.close) == 0
+  expect find_handlers(chain).get(Action.save) == 1
+  expect find_handlers(chain).get(Action.quit) == 3
 }
 
 test "a command that no panel offers has no handler" {
-  expect find_handler(chain, Action.print) is none
-  expect find_handler(chain[..0], Action.close) is none
+  expect find_handlers(chain).get(Action.print) is none
+  expect find_handlers(chain[..0]).get(Action.close) is none
 }

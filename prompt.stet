@@ -4,7 +4,7 @@ part prompt_rules
 
 import ./arguments { Item, Kind, Refusal, Value, distinct_items, first_of_each, fits, reads_as }
 import ./commands { Parameter, Registry }
-import ./focus { Panel, find_handler, goes_to, is_nearest_willing }
+import ./focus { Panel, find_handlers, goes_to, is_nearest_willing }
 import ./invocation { Draft }
 import ./picker { Picker }
 import ./selection { Selection }
@@ -43,6 +43,7 @@ internal fn Prompt.for_command(
     if any panel in chain { panel.offers.has(action) } { result.lists_command(action) }
   }
 
+  handlers = find_handlers(chain)
   var drafts = List<Draft<Action>>(), entries = List<(Text, Text)>()
   for _, command in registry.commands {
     invariant entries.size == drafts.size
@@ -52,7 +53,7 @@ internal fn Prompt.for_command(
       }
     }
 
-    depth = find_handler(chain, command.action) else continue
+    depth = handlers.get(command.action) else continue
     drafts.push(Draft.new(command, chain[depth].id))
     entries.push((command.title, chain[depth].title))
   }
