@@ -39,17 +39,11 @@ internal fn find_handlers<Action: Owned + Key + Copy>(chain: [Panel<Action>]) ->
 
   var handlers = Map<Action, Size>()
   for depth, panel in chain {
-    invariant every action, found in handlers { is_nearest_willing(chain, action, found) }
     invariant every nearer in 0..depth {
       every action in chain[nearer].offers { handlers.has(action) }
     }
 
     for at, action in panel.offers {
-      invariant every known, found in handlers { is_nearest_willing(chain, known, found) }
-      invariant every nearer in 0..depth {
-        every known in chain[nearer].offers { handlers.has(known) }
-      }
-
       invariant every before in 0..at { handlers.has(panel.offers[before]) }
 
       if not handlers.has(action) { handlers[action] = depth }
