@@ -41,6 +41,12 @@ test "a prompt that nobody could answer is refused" {
   expect register([width]) fails BadCommand { flaw: :no_valid_value("Width"), .. }
 }
 
+test "a range that holds only infinity is refused" {
+  bound = each(F64.infinity(), -F64.infinity())
+  width = Parameter { name: "Width", kind: :number(bound, bound) }
+  expect register([width]) fails BadCommand { flaw: :no_valid_value("Width"), .. }
+}
+
 test "a refusal names the command and the parameter" {
   failure = BadCommand { title: "Resize", flaw: :repeated_name("Width") }
   expect "{failure}" == "can't register Resize: it has two parameters named Width"
