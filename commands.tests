@@ -47,6 +47,32 @@ test "a range that holds only infinity is refused" {
   expect register([width]) fails BadCommand { flaw: :no_valid_value("Width"), .. }
 }
 
+// If any answer is in the range, one of its bounds or zero is.
+fn expect_registered_if_answerable(kind: Kind, answers: [Text]) {
+  width = Parameter { name: "Width", kind }
+  if answers.any(answer => {
+    _ = kind.parse(answer) catch _ { return false }
+    true
+  }) {
+    expect register([width]) succeeds
+  } else {
+    expect register([width]) fails BadCommand { flaw: :no_valid_value("Width"), .. }
+  }
+}
+
+test "a range of numbers is registered just when one of them can be typed" (x: F64, y: F64) {
+  bounds = [x, y, 0.0 / 0.0, -F64.infinity(), -F64.max_value(), F64.max_value(), F64.infinity()]
+  for low in bounds {
+    for high in bounds {
+      expect_registered_if_answerable(:number(low, high), ["{low}", "{high}", "0"])
+    }
+  }
+}
+
+test "a range of integers is registered just when one of them can be typed" (low: Int, high: Int) {
+  expect_registered_if_answerable(:integer(low, high), ["{low}", "{high}", "0"])
+}
+
 test "a refusal names the command and the parameter" {
   failure = BadCommand { title: "Resize", flaw: :repeated_name("Width") }
   expect "{failure}" == "can't register Resize: it has two parameters named Width"
