@@ -88,10 +88,11 @@ fn Registry.flaw_in(self, command: Command<Action>) -> Flaw? {
   none
 }
 
+// Whether a prompt of this kind could be answered. An infinite number can't be typed.
 fn has_values(kind: Kind) -> Bool {
   match kind {
     :integer(low, high) => low <= high
-    :number(low, high) => low <= high
+    :number(low, high) => low <= high and low < F64.infinity() and high > -F64.infinity()
     :choice(options) => not options.is_empty()
     :text | :checked_text(_) | :yes_no | :item(_) | :items(_) => true
   }
