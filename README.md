@@ -82,7 +82,7 @@ For any commands, context and inputs (the claims start in proved.stet and sessio
 - An invocation has a value for every parameter that its command was registered with, of that parameter's type and within its range, options or check. No `:items` argument holds the same item twice. Reading an argument by name gives that parameter's value.
 - It goes to the first panel that offers the command, in the chain that was given when the box opened.
 - What's issued is what was chosen, however a search ordered the rows. The command is the one that was highlighted at Enter. Each argument is what its prompt had highlighted, marked or typed at Enter, or else what the selection settled. An answer that was stepped back over doesn't count.
-- Each row has the label and detail of what picking it would give, and the view's page has the highlighted row, unless its size is 0. The trail has the command and its arguments in order.
+- Each row has the label and detail of what picking it would give, and the view has just the page with the highlighted row, unless its size is 0. The trail has the command and its arguments in order, and the view's `parameter` is the one that the answer will go to.
 - The selection settles an argument just when the table above says so. That argument is never asked for, and an `:item` is never guessed from among several.
 - A prompt opens blank, with a row for every offered command, option or item. After that, only typing changes its text, and only `:toggle` changes a mark, on the highlighted row.
 - Enter accepts every valid answer. Otherwise it sets a refusal, which lasts until the next input.

@@ -172,6 +172,24 @@ pub fn Session.view(self, page_size: Size) -> View {
   claim every row in result.rows { @shows(row) }
   claim result.text == @prompt.picker.text and identical(result.refusal, @refusal)
   claim result.row_count == @prompt.picker.matches.size
+  claim result.trail == @prompt.trail()
+  claim result.highlighted
+    == if result.row_count > 0 { some(@prompt.picker.highlight) } else { none }
+
+  // It asks for the parameter that the answer will go to.
+  claim if @prompt.question is :next_argument(draft, _) {
+    identical(result.parameter, draft.command.parameters.get(draft.values.size))
+  } else {
+    result.parameter is none
+  }
+
+  // The page has no gaps, and is full unless it's the last.
+  claim if page_size > 0 and result.highlighted is some(index) {
+    result.rows.size == min(page_size, result.row_count - index / page_size * page_size)
+      and every at, row in result.rows { row.index == index / page_size * page_size + at }
+  } else {
+    result.rows.size == 0
+  }
 
   // The row that Enter would take is on the page.
   claim if page_size > 0 and result.row_count > 0 {
