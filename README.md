@@ -84,7 +84,8 @@ For any commands, context and inputs (the claims start in proved.stet and sessio
 - What's issued is what was chosen, however a search ordered the rows. The command is the one that was highlighted at Enter. Each argument is what its prompt had highlighted, marked or typed at Enter, or else what the selection settled. An answer that was stepped back over doesn't count.
 - Each row has the label and detail of what picking it would give, and the view has just the page with the highlighted row, unless its size is 0. The trail has the command and its arguments in order, and the view's `parameter` is the one that the answer will go to.
 - The selection settles an argument just when the table above says so. That argument is never asked for, and an `:item` is never guessed from among several.
-- A prompt opens blank, with a row for every offered command, option or item. After that, only typing changes its text, and only `:toggle` changes a mark, on the highlighted row.
+- A prompt opens blank, with a row for every offered command, option or item. After that, only typing changes its text, and Backspace shortens it. Only `:toggle` changes a mark, on the highlighted row, and it does so just in an `:items` prompt.
+- `:highlight` goes to the row that it names, and Up and Down move by one and wrap around. A change of text highlights the first row, and setting the text to what it already is leaves the rows and the highlight alone.
 - Enter accepts every valid answer. Otherwise it sets a refusal, which lasts until the next input.
 - Stepping back to a prompt, from however far, shows its text, rows, highlight and marks exactly as they were.
 - A session issues at most one command, only at Enter, and never after Escape.
@@ -92,7 +93,7 @@ For any commands, context and inputs (the claims start in proved.stet and sessio
 The proofs are checked with Int as the type of actions, and the demo's function as the check for a `:checked_text`. They're about the calls that return, and don't rule out a panic. Indexes into the list of rows are checked at run time, since they come from extra/fuzzy, which claims nothing about them. So are the name and type that you read an argument by.
 
 The rest is only tested:
-- By examples, and against a plain model on 3,000 random sessions: which rows a search keeps, their order and their `matched` offsets, where the highlight moves, which prompts `:toggle` works in, which refusal is given, and the wording of the trail. The model takes its scores and offsets from extra/fuzzy, and its text is ASCII.
+- By examples, and against a plain model on 3,000 random sessions: which rows a search keeps, their order and their `matched` offsets, how much Backspace deletes, which refusal is given, and the wording of the trail. The model takes its scores and offsets from extra/fuzzy, and its text is ASCII.
 - By examples alone: Unicode in a search and under Backspace, lists of 1,000 rows and more, and which commands `Registry.add` refuses.
 
 test/large.stet runs 10,000 commands, 50 panels and 500,000 items. Opening the box there takes about 70 ms, opening the item prompt 250 ms, and a keystroke up to 10 ms.

@@ -83,6 +83,12 @@ pub fn Session.handle(edit self, input: Input) -> Invocation<Action>? {
     is_edited_by(input, (old @prompt).picker, @prompt.picker)
   }
 
+  // Rows can be marked just where several items are asked for.
+  claim if old @is_open and input is :toggle {
+    (@prompt.picker.marked != (old @prompt).picker.marked)
+      == (@prompt.parameter()?.kind is some(:items(_)) and @prompt.picker.matches.size > 0)
+  }
+
   // Enter always moves on from a valid answer. Otherwise it's refused, until the next input.
   claim if old @is_open {
     if input is :enter and (old @prompt).has_answer() {
@@ -119,11 +125,26 @@ pub fn Session.handle(edit self, input: Input) -> Invocation<Action>? {
 spec fn is_edited_by(input: Input, before: Picker, after: Picker) -> Bool {
   same_search = after.text == before.text and after.matches == before.matches
   same_marks = after.marked == before.marked
+  count = before.matches.size
+
+  // An app's text field reports the text that stepping back restored, which mustn't undo that.
+  is_retyped = if after.text == before.text {
+    identical(after, before)
+  } else {
+    same_marks and after.highlight == 0
+  }
+
+  same_rows = same_search and same_marks
   match input {
-    :insert(text) => after.text == before.text + text and same_marks
-    :set_text(text) => after.text == text and same_marks
-    :backspace => after.text.bytes.is_prefix_of(before.text.bytes) and same_marks
-    :up | :down | :highlight(_) => same_search and same_marks
+    :insert(text) => after.text == before.text + text and is_retyped
+    :set_text(text) => after.text == text and is_retyped
+    :backspace => after.text.bytes.is_prefix_of(before.text.bytes)
+      and (after.text.size < before.text.size or before.text.size == 0)
+      and is_retyped
+    :up => same_rows and (count == 0 or (after.highlight + 1) % count == before.highlight)
+    :down => same_rows and (count == 0 or after.highlight == (before.highlight + 1) % count)
+    :highlight(row) => same_rows
+      and after.highlight == if 0 <= row < count { row } else { before.highlight }
     :toggle => same_search and after.highlight == before.highlight and every entry: Size {
       before.matches.get(before.highlight) == entry
         or after.marked.has(entry) == before.marked.has(entry)
