@@ -320,9 +320,10 @@ fn random_input(edit rng: random.Rng) -> Input {
   }
 }
 
-test "a session shows and issues what the model does" {
-  var rng = random.new(1), long_invocations = 0, reordered_picks = 0
-  for _ in 0..3000 {
+// Returns how many invocations had three arguments, and how many picks were of a reordered row.
+fn compare_sessions(seed: u64, count: Size) -> (Int, Int) {
+  var rng = random.new(seed), long_invocations = 0, reordered_picks = 0
+  for _ in 0..count {
     var registry = Registry<Int>.new(), commands = List<Command<Int>>()
     while commands.size < 4 {
       command = random_command(edit rng, commands.size)
@@ -347,7 +348,16 @@ test "a session shows and issues what the model does" {
     }
   }
 
+  (long_invocations, reordered_picks)
+}
+
+test "a session shows and issues what the model does" {
+  (long_invocations, reordered_picks) = compare_sessions(1, 3000)
+
   // The comparison would show little if random keys seldom got through the prompts, or seldom
   // picked a row that a search had moved.
   expect long_invocations >= 100 and reordered_picks >= 100
 }
+
+// This one gets new sessions from `stet test --for`.
+test "it agrees with the model from any seed" (seed: u64) { _ = compare_sessions(seed, 10) }
