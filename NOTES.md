@@ -4,7 +4,8 @@
 - **What if a panel closes, or an item is deleted, while the box is open?** The spec fixes the target at the moment the box opened, so a session never looks at the app again. Sending "Close" on to the window because the editor has gone would do something that the person didn't choose. The app should drop the session, or ignore an invocation for what's gone.
 - **What makes a panel "willing"?** Here, that it listed the command among its offers when the box opened. A panel can't veto a command for its ancestors. A modal dialog gets that effect by leaving them out of the chain.
 - **When does the selection "settle" an argument?** Here, only if the developer marked the parameter `from_selection`, and the selection leaves no choice. Otherwise a selected folder could silently become the destination of a move.
-- **Should "strasse" find "Straße"?** Today it doesn't. The search ignores case a letter at a time, so it misses a letter whose capital is two, such as ß or the ligature ﬁ, when those two are typed. Matching them would take a folded copy of every label.
+- **Should "strasse" find "Straße", and "straße" find "STRASSE"?** Today neither does. The search ignores case a letter at a time, so it misses a letter whose capital is two, such as ß or the ligature ﬁ. Matching them would take a folded copy of such labels, and a typed ß would then list every label that has two s's.
+- **Should only the start of a very long label be searched?** Today all of it is, and matching takes time and memory in proportion to a label's length times the text's. Pasting a 32 KB label into its own search takes 2 s and 1.5 GB, and a longer one could use up the app's memory. A limit would prevent that, but would miss words past it, and the spec gives none.
 
 ## Rules that must always hold
 1. A command is never issued with a missing or wrongly typed argument.

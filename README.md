@@ -94,6 +94,8 @@ The proofs are checked with Int as the type of actions, and the demo's function 
 
 The rest is only tested:
 - By examples, and against a plain model on 3,000 random sessions: which rows a search keeps, their order and their `matched` offsets, how much Backspace deletes, which refusal is given, and the wording of the trail. The model takes its scores and offsets from extra/fuzzy, and its text is ASCII.
-- By examples alone: Unicode in a search and under Backspace, lists of 1,000 rows and more, and which commands `Registry.add` refuses.
+- By examples alone: Unicode in a search and under Backspace, searches of many words, lists of 1,000 rows and more, and which commands `Registry.add` refuses. Its check of a range is also tested on random bounds.
 
-test/large.stet runs 10,000 commands, 50 panels and 500,000 items. Opening the box there takes about 70 ms, opening the item prompt 250 ms, and a keystroke up to 10 ms.
+test/large.stet runs 10,000 commands, 50 panels and 500,000 items. Opening the box there takes about 40 ms, opening the item prompt 250 ms, and a keystroke up to 20 ms. It also opens 150,000 commands and pastes megabytes into a search, and fails if any step takes 5 s.
+
+Keep labels to a line or so, since matching one takes time and memory in proportion to its length times the text's. Toggling or drawing a row takes time in proportion to the number of marks, so marking 200,000 items one by one takes 1.5 s.
