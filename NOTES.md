@@ -1,9 +1,6 @@
 # Notes
 
 ## Open questions
-- **What if a panel closes, or an item is deleted, while the box is open?** The spec fixes the target at the moment the box opened, so a session never looks at the app again. Sending "Close" on to the window because the editor has gone would do something that the person didn't choose. The app should drop the session, or ignore an invocation for what's gone.
-- **What makes a panel "willing"?** Here, that it listed the command among its offers when the box opened. A panel can't veto a command for its ancestors. A modal dialog gets that effect by leaving them out of the chain.
-- **When does the selection "settle" an argument?** Here, only if the developer marked the parameter `from_selection`, and the selection leaves no choice. Otherwise a selected folder could silently become the destination of a move.
 - **Should "strasse" find "Straße", and "straße" find "STRASSE"?** Today neither does. The search ignores case a letter at a time, so it misses a letter whose capital is two, such as ß or the ligature ﬁ. Matching them would take a folded copy of such labels, and a typed ß would then list every label that has two s's.
 - **Should only the start of a very long label be searched?** Today all of it is, and matching takes time and memory in proportion to a label's length times the text's. Pasting a 32 KB label into its own search takes 2 s and 1.5 GB, and a longer one could use up the app's memory. A limit would prevent that, but would miss words past it, and the spec gives none.
 
@@ -16,6 +13,9 @@
 6. I'm not asked for what my selection settles, and the box never guesses among several selected things.
 
 ## Other rules
+- A session never looks at the app again after the box opens, even if a panel closes or an item is deleted.
+- A panel is willing if it offered the command when the box opened. It can't veto a command for its ancestors, so a modal dialog leaves them out of the chain.
+- The selection settles an argument only if the parameter is marked `from_selection` and the selection leaves no choice.
 - A command that no panel in the chain offers isn't listed. An offer of an action that isn't registered is ignored.
 - With nothing typed, rows keep the order they were given in. Otherwise every match is listed, with the best first, and a tie goes to the shorter label and then to the earlier one. The search reads labels only, and ignores case and accents.
 - Any kind of space separates the words of a search. A label has to match them all, in any order, and a word that's typed twice counts once.
