@@ -7,6 +7,7 @@ import palette {
   Value, View,
 }
 import random
+import unicode
 import extra/fuzzy
 
 type Screen {
@@ -66,6 +67,9 @@ fn Model.all_lines(self) -> List<Line> {
   }
 }
 
+// What a search sees of the label.
+fn Line.searched(self) -> Text { spelled_out(@label) }
+
 fn line_for(item: Item, pick: Pick) -> Line {
   Line { label: item.label, detail: item.detail, pick }
 }
@@ -79,10 +83,22 @@ fn has_in_order(label: Str, word: Str) -> Bool {
   found == word.size
 }
 
-// What's searched for: each word once, in lower case.
+fn spelled_out(text: Str) -> Text { text.replace("ß", "ss").replace("ẞ", "SS") }
+
+// A ß is matched if either of its letters is.
+fn Line.matched(self, typed: Str) -> List<Size> {
+  var origins = List<Size>()
+  for (offset, c) in unicode.char_indices(@label) {
+    origins.grow_by(spelled_out("{c}").size, offset)
+  }
+
+  Set.of(fuzzy.query(typed).match_offsets(@searched()).map(at => origins[at])).keys()
+}
+
+// What's searched for: each word once, spelled out and in lower case.
 fn Model.searched(self) -> Text {
   var words = List<Text>()
-  for word in @screen.text.lower_ascii().words() { words.push_unique(word) }
+  for word in spelled_out(@screen.text).lower_ascii().words() { words.push_unique(word) }
   words.join(" ")
 }
 
@@ -93,8 +109,10 @@ fn Model.lines(self) -> List<Line> {
 
   query = fuzzy.query(typed)
   @all_lines()
-    .filter(line => typed.words().all(word => has_in_order(line.label.lower_ascii(), word)))
-    .sorted_by(line => (-(query.score(line.label) else panic("no score")), line.label.size))
+    .filter(line => typed.words().all(word => has_in_order(line.searched().lower_ascii(), word)))
+    .sorted_by(
+      line => (-(query.score(line.searched()) else panic("no score")), line.searched().size)
+    )
 }
 
 // Whether ranking has put another line under the highlight than filtering alone would have.
@@ -169,7 +187,8 @@ fn Model.handle(edit self, input: Input) -> Issued? {
   match input {
     :insert(text) => @retype(@screen.text + text)
     :set_text(text) => @retype(text)
-    :backspace if @screen.text != "" => @retype(copy @screen.text[..@screen.text.size - 1])
+    :backspace if @screen.text != "" =>
+      @retype(@screen.text.first_chars(@screen.text.char_count() - 1))
     :backspace | :back => if @past.pop() is some(screen) { @screen = screen }
     :up => @screen.row = if @screen.row == 0 { last } else { @screen.row - 1 }
     :down => @screen.row = if @screen.row == last { 0 } else { @screen.row + 1 }
@@ -226,7 +245,7 @@ fn Model.view(self, page_size: Size) -> View {
       index,
       label: line.label,
       detail: line.detail,
-      matched: fuzzy.query(@searched()).match_offsets(line.label),
+      matched: line.matched(@searched()),
       is_highlighted: index == @screen.row,
       is_marked: line.pick is :one_of_several(item) and @screen.marked.has(item),
     })
@@ -262,7 +281,7 @@ fn random_command(edit rng: random.Rng, action: Int) -> Command<Int> {
     :integer(1, 7),
     :number(2.0, 20.0),
     :yes_no,
-    :choice(["Crab", "Bar", "a"]),
+    :choice(["Crab", "Bar", "a", "Baß"]),
     :item("file"),
     :item("user"),
     :items("file"),
@@ -276,7 +295,11 @@ fn random_command(edit rng: random.Rng, action: Int) -> Command<Int> {
     from_selection: rng.below(3) == 0,
   })
 
-  Command { action, title: one_of(edit rng, ["Grab", "Tab bar", "About", "Back", "b"]), parameters }
+  Command {
+    action,
+    title: one_of(edit rng, ["Grab", "Tab bar", "About", "Back", "b", "ABRIẞ"]),
+    parameters,
+  }
 }
 
 fn random_context(edit rng: random.Rng, actions: [Int]) -> Context<Int> {
@@ -288,6 +311,8 @@ fn random_context(edit rng: random.Rng, actions: [Int]) -> Context<Int> {
     Item { kind: "file", id: "4", label: "a/b7" },
     Item { kind: "file", id: "5", label: "Banner" },
     Item { kind: "file", id: "1", label: "docs/crab.md" },
+    Item { kind: "file", id: "6", label: "Maßstab" },
+    Item { kind: "file", id: "7", label: "bass" },
     Item { kind: "user", id: "1", label: "Barbara" },
     Item { kind: "user", id: "2", label: "Abe", detail: "admin" },
     Item { kind: "user", id: "2", label: "Abe", detail: "away" },
@@ -309,7 +334,7 @@ fn random_context(edit rng: random.Rng, actions: [Int]) -> Context<Int> {
 }
 
 fn random_input(edit rng: random.Rng) -> Input {
-  text = one_of(edit rng, ["", "a", "b", "A", "B", "aB", " ", "b a b", "1", "7", "2.5"])
+  text = one_of(edit rng, ["", "a", "b", "A", "B", "aB", " ", "b a b", "1", "7", "2.5", "s", "ß"])
   match rng.below(100) {
     0 => :escape
     1..=30 => :enter

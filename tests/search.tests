@@ -1,6 +1,9 @@
 // What a search makes of unusual labels, as an app sees it.
 
 import palette { Command, Context, Input, Item, Panel, Parameter, Registry, Session }
+import random
+import unicode
+import extra/fuzzy
 
 type Listing = commands | choices | item | items
 
@@ -82,4 +85,94 @@ test "a ß is restored and issued as it was written" {
   for input in [Input.up, :enter, :insert("Gruß")] { _ = session.handle(input) }
   issued = try session.handle(:enter)
   expect issued.item("Street").label == "Straße" and issued.text("Note") == "Gruß"
+}
+
+// Returns every character of Unicode that has a case.
+fn cased_characters() -> List<Text> {
+  var all = List<Text>()
+  for code in 0..=0x10ffff {
+    c = Char.of(u32(code)) else continue
+    if unicode.is_lower(c) or unicode.is_upper(c) or unicode.lower_char(c) != c { all.push("{c}") }
+  }
+
+  expect all.has("ß") and all.has("ᾼ") and all.has("\u{345}")
+  all
+}
+
+test "whatever its letters, a label is found as written, in capitals and in small letters" {
+  var missed = List<Text>()
+  for letter in cased_characters() {
+    label = "a{letter}B {letter}"
+    as_written = found(:commands, [label], label)
+    if as_written.is_empty()
+        or found(:commands, [label], unicode.upper(label)) != as_written
+        or found(:commands, [label], unicode.lower(label)) != as_written {
+      missed.push(letter)
+    }
+  }
+
+  expect missed == []
+}
+
+// A character, and what it counts as.
+type Spelling { written: Text, letters: Text }
+
+fn alphabet() -> List<Spelling> {
+  several: List<(Text, Text)> = [
+    ("ß", "ss"),
+    ("ẞ", "SS"),
+    ("\u{fb01}", "fi"),
+    ("\u{fb03}", "ffi"),
+    ("ᾳ", "αι"),
+    ("ᾴ", "άι"),
+    ("ᾼ", "ΑΙ"),
+    ("\u{345}", "ι"),
+  ]
+
+  // The last three become one letter and some accents when their case changes.
+  others = "sSfiI /_αΙé\u{301}İΐᾶ".char_list()
+  several.map(((written, letters)) => Spelling { written, letters })
+    + others.map(c => Spelling { written: "{c}", letters: "{c}" })
+}
+
+fn draw(edit rng: random.Rng, choices: [Spelling], max_size: Size) -> List<Spelling> {
+  size = rng.below(max_size + 1)
+  List.filled_by(size, _ => choices[rng.below(choices.size)])
+}
+
+fn as_given(text: [Spelling]) -> Text { text.map(it => it.written).join("") }
+fn spelled_out(text: [Spelling]) -> Text { text.map(it => it.letters).join("") }
+
+// Returns the offsets of the characters that have any of their letters matched.
+fn matched_by(query: fuzzy.Query, label: [Spelling]) -> List<Size> {
+  letters = query.match_offsets(spelled_out(label))
+  var offsets = List<Size>()
+  for at in 0..label.size {
+    (start, end) = (spelled_out(label[..at]).size, spelled_out(label[..at + 1]).size)
+    if letters.any(letter => start <= letter < end) { offsets.push(as_given(label[..at]).size) }
+  }
+
+  offsets
+}
+
+test "a label matches, ranks and ties as if it were spelled out" (listing: Listing, seed: u64) {
+  var rng = random.new(seed)
+  choices = alphabet()
+
+  // extra/fuzzy has other code for 256 labels or more.
+  count = if rng.below(10) == 0 { 300 } else { 30 }
+  labels = List.filled_by(count, _ => draw(edit rng, choices, 8))
+  text = draw(edit rng, choices, 3)
+
+  var words = List<Text>()
+  for word in unicode.lower(spelled_out(text)).words() { words.push_unique(word) }
+  query = fuzzy.query(words.join(" "))
+  expected = query.best_match_indexes(labels.map(label => spelled_out(label)), count)
+    .map(at => (as_given(labels[at]), matched_by(query, labels[at])))
+  expect found(listing, labels.map(label => as_given(label)), as_given(text)) == expected
+}
+
+test "a word counts once, however it's spelled" {
+  labels: List<Text> = ["xss b", "ss xb", "xb ss", "b xss"]
+  expect found(:item, labels, "ß b SS") == found(:item, labels, "ss b")
 }
