@@ -72,6 +72,9 @@ An item prompt lists the selected items of its kind, and then those in the Conte
 
 If your own text field does the editing, send `:set_text` when it changes, and `:backspace` only when it was already empty.
 
+## Searching
+Commands, choices and items are all searched by their labels, ignoring case and accents. A letter whose capital is several letters counts as those letters, so "STRASSE" finds "Straße", and "fi" finds the ligature ﬁ.
+
 ## Drawing
 `session.view(page_size)` returns the `trail` of what's been decided, the `parameter` that's being asked for, the `text`, the page of `rows` that has the highlight, the whole `row_count`, the `highlighted` index, and any `refusal`, which prints as a sentence. A row has an `index`, a `label`, a `detail`, the byte offsets that `matched`, `is_highlighted` and `is_marked`. A command's detail is the title of the panel that would handle it. A list that does its own scrolling can call `session.rows(first, count)`.
 
@@ -93,8 +96,9 @@ For any commands, context and inputs (the claims start in proved.stet and sessio
 The proofs are checked with Int as the type of actions, and the demo's function as the check for a `:checked_text`. They're about the calls that return, and don't rule out a panic. Indexes into the list of rows are checked at run time, since they come from extra/fuzzy, which claims nothing about them. So are the name and type that you read an argument by.
 
 The rest is only tested:
-- By examples, and against a plain model on 3,000 random sessions: which rows a search keeps, their order and their `matched` offsets, how much Backspace deletes, which refusal is given, and the wording of the trail. The model takes its scores and offsets from extra/fuzzy, and its text is ASCII.
-- By examples alone: Unicode in a search and under Backspace, searches of many words, lists of 1,000 rows and more, and which commands `Registry.add` refuses. Its check of a range is also tested on random bounds.
+- By examples, and against a plain model on 3,000 random sessions: which rows a search keeps, their order and their `matched` offsets, how much Backspace deletes, which refusal is given, and the wording of the trail. The model takes its scores and offsets from extra/fuzzy, and its text is ASCII apart from ß and ẞ.
+- On every character that has a case: that a label is found as written, in capitals and in small letters. On random labels: that one with a ß or the like matches, ranks and ties as if it were spelled out.
+- By examples alone: other Unicode in a search, Unicode under Backspace, searches of many words, lists of 1,000 rows and more, and which commands `Registry.add` refuses. Its check of a range is also tested on random bounds.
 
 test/large.stet runs 10,000 commands, 50 panels and 500,000 items. Opening the box there takes about 40 ms, opening the item prompt 250 ms, and a keystroke up to 20 ms. It also opens 150,000 commands and pastes megabytes into a search, and fails if any step takes 5 s.
 

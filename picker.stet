@@ -3,6 +3,7 @@
 
 import unicode
 import extra/fuzzy
+import ./spelling { original_offsets, spell_out }
 
 pub data Row {
   index: Size,  // Its position among all the rows that match, and not just those shown.
@@ -16,6 +17,7 @@ pub data Row {
 internal type Picker {
   pub readonly labels: List<Text>,
   pub readonly details: List<Text>,
+  searched: List<Text>,  // What a search sees of each label, so that no keystroke works that out.
   pub readonly matches: List<Size>,  // The entry in each row.
   pub readonly highlight: Size = 0,
   pub readonly text: Text = "",
@@ -30,8 +32,9 @@ internal fn Picker.new(take entries: List<(Text, Text)>) -> Picker {
   claim every at, entry in old entries { (result.labels[at], result.details[at]) == entry }
   claim result.is_untouched()
 
-  var picker = Picker { labels: [], details: [], matches: [] }
+  var picker = Picker { labels: [], details: [], searched: [], matches: [] }
   for entry, (label, detail) in take entries {
+    picker.searched.push(spell_out(label))
     picker.labels.push(label)
     picker.details.push(detail)
     picker.matches.push(entry)
@@ -61,7 +64,7 @@ internal fn Picker.set_text(edit self, text: Str) {
   // A text field may report the text that it was just given, which mustn't move the highlight.
   if text == @text { return }
 
-  @matches = search(@labels, text)
+  @matches = search(@searched, text)
   @highlight = 0
   @text = text
 }
@@ -119,7 +122,7 @@ internal fn Picker.rows(self, first: Size, count: Size) -> List<Row> {
       index,
       label: @labels[entry],
       detail: @details[entry],
-      matched: query.match_offsets(@labels[entry]),
+      matched: original_offsets(@labels[entry], query.match_offsets(@searched[entry])),
       is_highlighted: index == @highlight,
       is_marked: @marked.has(entry),
     })
@@ -142,10 +145,10 @@ fn search(labels: [Text], text: Str) -> List<Size> {
   }
 }
 
-// Returns each word once, in lower case. A capital would make the search respect case, and
-// "Open File" would miss "Open file".
+// Returns each word once, spelled out and in lower case. A capital would make the search respect
+// case, and "Open File" would miss "Open file".
 fn words_of(text: Str) -> List<Text> {
-  lower = unicode.lower(text)
+  lower = unicode.lower(spell_out(text))
   var words = Set<Text>()
   for word in unicode.words(lower) { words.add(word) }
   words.keys()
