@@ -176,3 +176,24 @@ test "a word counts once, however it's spelled" {
   labels: List<Text> = ["xss b", "ss xb", "xb ss", "b xss"]
   expect found(:item, labels, "ß b SS") == found(:item, labels, "ss b")
 }
+
+test "the thousandth character of a label is searched, and the next isn't" {
+  listing = each(Listing.all)
+  label = each("\u{e9}", "ß").repeat(999) + "zq"
+  expect found(listing, [label], "z") == [(label, [1998])]
+  expect found(listing, [label], "q").size == 0
+}
+
+test "a very long label is found by its start, and issued whole" {
+  // The shorter one is first, so that a search of it all fails here before it uses up the memory.
+  for count in [320, 100_000] {
+    label = "abcdefghij".repeat(count)
+    var session = searching(:item, [label], label)
+    expect session.view(9).row_count == 0
+    expect session.handle(:enter) is none and session.view(9).refusal == :needs_row
+
+    _ = session.handle(:set_text(label[..1000]))
+    expect session.view(9).rows.map(row => row.label) == [label]
+    expect (try session.handle(:enter)).item("Which").label == label
+  }
+}
