@@ -86,6 +86,37 @@ fn paste_into_search(registry: Registry<Int>, folder: Str) {
   }
 }
 
+// However long a label is, and whatever it's made of, it's quick to list and to search for, even
+// with all of it pasted.
+fn search_for_long_labels(registry: Registry<Int>) {
+  // Each has how many rows its own paste leaves: one if every word matches the label's start.
+  shapes: List<(Text, Text, Size)> = [
+    ("one word", "abcdefghij", 0),
+    ("Russian", "папка", 0),
+    ("ligatures", "\u{fb03}", 0),
+    ("accents", "e\u{301}", 0),
+    ("prose", "once upon a time ", 1),
+    ("numbers", List.filled_by(10_000, n => "{n} ").join(""), 1),
+  ]
+
+  // The shorter ones are first, so that a search of it all fails before it uses up the memory.
+  for size in [4000, 1_000_000] {
+    for (name, piece, row_count) in shapes {
+      label = piece.repeat(size.ceil_div(piece.char_count()))
+      items: List<Item> = [Item { kind: "file", id: "1", label }]
+      panel = Panel<Int> { id: "window", title: "Window", offers: [0] }
+      var session = Session.open(registry, Context { focus_chain: [panel], items })
+      send(edit session, "list a label of {name}, {size} long", :enter)
+      send(edit session, "paste all of it", :set_text(label))
+      expect_rows(session, row_count)
+      send(edit session, "paste its start", :set_text(label.first_chars(1000)))
+      expect_rows(session, 1)
+      send(edit session, "pick it", :enter)
+      if session.view(0).trail[1] != label { panic("the trail is wrong") }
+    }
+  }
+}
+
 // Opening stays quick however the offers are spread over the panels, and if none is registered.
 fn open_with_many_commands() {
   count = 150_000
@@ -137,5 +168,6 @@ fn main() {
 
   paste_into_search(registry, "src")
   paste_into_search(registry, "папка")
+  search_for_long_labels(registry)
   open_with_many_commands()
 }

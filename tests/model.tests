@@ -68,7 +68,7 @@ fn Model.all_lines(self) -> List<Line> {
 }
 
 // What a search sees of the label.
-fn Line.searched(self) -> Text { spelled_out(@label) }
+fn Line.searched(self) -> Text { spelled_out(@label.first_chars(1000)) }
 
 fn line_for(item: Item, pick: Pick) -> Line {
   Line { label: item.label, detail: item.detail, pick }
@@ -313,6 +313,7 @@ fn random_context(edit rng: random.Rng, actions: [Int]) -> Context<Int> {
     Item { kind: "file", id: "1", label: "docs/crab.md" },
     Item { kind: "file", id: "6", label: "Maßstab" },
     Item { kind: "file", id: "7", label: "bass" },
+    Item { kind: "file", id: "8", label: "-".repeat(998) + "abs7" },
     Item { kind: "user", id: "1", label: "Barbara" },
     Item { kind: "user", id: "2", label: "Abe", detail: "admin" },
     Item { kind: "user", id: "2", label: "Abe", detail: "away" },

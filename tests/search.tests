@@ -146,13 +146,26 @@ fn spelled_out(text: [Spelling]) -> Text { text.map(it => it.letters).join("") }
 // Returns the offsets of the characters that have any of their letters matched.
 fn matched_by(query: fuzzy.Query, label: [Spelling]) -> List<Size> {
   letters = query.match_offsets(spelled_out(label))
-  var offsets = List<Size>()
-  for at in 0..label.size {
-    (start, end) = (spelled_out(label[..at]).size, spelled_out(label[..at + 1]).size)
-    if letters.any(letter => start <= letter < end) { offsets.push(as_given(label[..at]).size) }
+  var offsets = List<Size>(), offset = 0, start = 0
+  for character in label {
+    end = start + character.letters.size
+    if letters.any(letter => start <= letter < end) { offsets.push(offset) }
+    offset += character.written.size
+    start = end
   }
 
   offsets
+}
+
+// Expects the rows that extra/fuzzy gives for each label's first 1,000 characters, spelled out.
+fn expect_search(listing: Listing, labels: [List<Spelling>], text: [Spelling]) {
+  var words = List<Text>()
+  for word in unicode.lower(spelled_out(text)).words() { words.push_unique(word) }
+  query = fuzzy.query(words.join(" "))
+  searched = labels.map(label => spelled_out(label.first_items(1000)))
+  expected = query.best_match_indexes(searched, labels.size)
+    .map(at => (as_given(labels[at]), matched_by(query, labels[at].first_items(1000))))
+  expect found(listing, labels.map(label => as_given(label)), as_given(text)) == expected
 }
 
 test "a label matches, ranks and ties as if it were spelled out" (listing: Listing, seed: u64) {
@@ -162,14 +175,7 @@ test "a label matches, ranks and ties as if it were spelled out" (listing: Listi
   // extra/fuzzy has other code for 256 labels or more.
   count = if rng.below(10) == 0 { 300 } else { 30 }
   labels = List.filled_by(count, _ => draw(edit rng, choices, 8))
-  text = draw(edit rng, choices, 3)
-
-  var words = List<Text>()
-  for word in unicode.lower(spelled_out(text)).words() { words.push_unique(word) }
-  query = fuzzy.query(words.join(" "))
-  expected = query.best_match_indexes(labels.map(label => spelled_out(label)), count)
-    .map(at => (as_given(labels[at]), matched_by(query, labels[at])))
-  expect found(listing, labels.map(label => as_given(label)), as_given(text)) == expected
+  expect_search(listing, labels, draw(edit rng, choices, 3))
 }
 
 test "a word counts once, however it's spelled" {
@@ -196,4 +202,22 @@ test "a very long label is found by its start, and issued whole" {
     expect session.view(9).rows.map(row => row.label) == [label]
     expect (try session.handle(:enter)).item("Which").label == label
   }
+}
+
+test "what's past the limit doesn't match, rank or break a tie" (listing: Listing, seed: u64) {
+  var rng = random.new(seed)
+  choices = alphabet()
+
+  // The labels differ only near the limit, on either side of it.
+  start = List.filled(996, choices[rng.below(choices.size)])
+  labels = List.filled_by(6, _ => start + draw(edit rng, choices, 12))
+  expect_search(listing, labels, draw(edit rng, choices, 2))
+}
+
+test "a label of 1,000 characters is found in any case, and the text isn't cut" {
+  label = each("a", "ß", "\u{fb03}", "ᾷ", "İ", "𐐨").repeat(999) + "z"
+  text = each(label, unicode.upper(label), unicode.lower(label))
+  every_offset = unicode.char_indices(label).map(((offset, _)) => offset)
+  expect found(:item, [label], text) == [(label, every_offset)]
+  expect found(:item, [label], text + "z").size == 0
 }
