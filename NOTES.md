@@ -1,7 +1,7 @@
 # Notes
 
 ## Open questions
-- **Should only the start of a very long label be searched?** Today all of it is, and matching takes time and memory in proportion to a label's length times the text's. Pasting a 32 KB label into its own search takes 2 s and 1.5 GB, and a longer one could use up the app's memory. A limit would prevent that, but would miss words past it, and the spec gives none.
+None.
 
 ## Rules that must always hold
 1. A command is never issued with a missing or wrongly typed argument.
@@ -10,8 +10,9 @@
 4. One opening of the box issues at most one command, and none after Escape.
 5. What's issued is what I chose: the rows that I picked, the text that I typed and what I had selected.
 6. I'm not asked for what my selection settles, and the box never guesses among several selected things.
-7. Typing a label finds it, whether I type it as written, in capitals or in small letters.
+7. Typing a label of up to 1,000 characters finds it, whether I type it as written, in capitals or in small letters.
 8. Searching never alters what's shown or issued: labels stay as they were given, and my text stays as I typed it.
+9. No one label, however long, lets a search freeze the app or use up its memory.
 
 ## Other rules
 - A session never looks at the app again after the box opens, even if a panel closes or an item is deleted.
@@ -21,6 +22,7 @@
 - With nothing typed, rows keep the order they were given in. Otherwise every match is listed, with the best first, and a tie goes to the shorter label and then to the earlier one. The search reads labels only, and ignores case and accents.
 - A letter whose capital is several letters counts as those letters, in a label and in the typed text, so a typed ß lists any label with two s's. A label ranks and ties as if it were spelled out in the same case, with ß as ss and ẞ as SS.
 - The Greek iota below counts as ι even when it's written separately (U+0345), since its capital is a letter. A letter whose capital only adds accents, such as ΐ, is left as it is.
+- Only the first 1,000 code points of a label, as it was given, are searched. The rest plays no part in matching, ranking, ties or `matched`. The typed text is never cut.
 - A row's `matched` offsets are into its label as given. Each is the start of a character, and they rise. A ß is matched if either of its letters is.
 - Any kind of space separates the words of a search. A label has to match them all, in any order, and a word that's typed twice counts once.
 - The highlight returns to the first row when the text changes, but not when it's set to what it already was.

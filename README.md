@@ -75,6 +75,8 @@ If your own text field does the editing, send `:set_text` when it changes, and `
 ## Searching
 Commands, choices and items are all searched by their labels, ignoring case and accents. A letter whose capital is several letters counts as those letters, so "STRASSE" finds "Straße", and "fi" finds the ligature ﬁ.
 
+Only the first 1,000 characters of a label are searched, counting Unicode code points in the label as you gave it. A word past that isn't found, even if the whole label is pasted. The row, the trail and the invocation still have the whole label, and the typed text is never cut.
+
 ## Drawing
 `session.view(page_size)` returns the `trail` of what's been decided, the `parameter` that's being asked for, the `text`, the page of `rows` that has the highlight, the whole `row_count`, the `highlighted` index, and any `refusal`, which prints as a sentence. A row has an `index`, a `label`, a `detail`, the byte offsets that `matched`, `is_highlighted` and `is_marked`. A command's detail is the title of the panel that would handle it. A list that does its own scrolling can call `session.rows(first, count)`.
 
@@ -97,9 +99,9 @@ The proofs are checked with Int as the type of actions, and the demo's function 
 
 The rest is only tested:
 - By examples, and against a plain model on 3,000 random sessions: which rows a search keeps, their order and their `matched` offsets, how much Backspace deletes, which refusal is given, and the wording of the trail. The model takes its scores and offsets from extra/fuzzy, and its text is ASCII apart from ß and ẞ.
-- On every character that has a case: that a label is found as written, in capitals and in small letters. On random labels: that one with a ß or the like matches, ranks and ties as if it were spelled out.
+- On every character that has a case: that a label is found as written, in capitals and in small letters. On random labels: that one with a ß or the like matches, ranks and ties as if it were spelled out, and that nothing past the first 1,000 characters counts.
 - By examples alone: other Unicode in a search, Unicode under Backspace, searches of many words, lists of 1,000 rows and more, and which commands `Registry.add` refuses. Its check of a range is also tested on random bounds.
 
-test/large.stet runs 10,000 commands, 50 panels and 500,000 items. Opening the box there takes about 40 ms, opening the item prompt 250 ms, and a keystroke up to 20 ms. It also opens 150,000 commands and pastes megabytes into a search, and fails if any step takes 5 s.
+test/large.stet runs 10,000 commands, 50 panels and 500,000 items. Opening the box there takes about 40 ms, opening the item prompt 250 ms, and a keystroke up to 20 ms. It also opens 150,000 commands, pastes megabytes into a search and searches for labels of a million characters, and fails if any step takes 5 s.
 
-Keep labels to a line or so, since matching one takes time and memory in proportion to its length times the text's. Toggling or drawing a row takes time in proportion to the number of marks, so marking 200,000 items one by one takes 1.5 s.
+Toggling or drawing a row takes time in proportion to the number of marks, so marking 200,000 items one by one takes 1.5 s.

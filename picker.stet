@@ -5,6 +5,10 @@ import unicode
 import extra/fuzzy
 import ./spelling { original_offsets, spell_out }
 
+// Only this much of a label is searched, since matching takes time and memory in proportion to a
+// label's length times the text's.
+const max_searched_chars = 1000
+
 pub data Row {
   index: Size,  // Its position among all the rows that match, and not just those shown.
   label: Text,
@@ -34,7 +38,7 @@ internal fn Picker.new(take entries: List<(Text, Text)>) -> Picker {
 
   var picker = Picker { labels: [], details: [], searched: [], matches: [] }
   for entry, (label, detail) in take entries {
-    picker.searched.push(spell_out(label))
+    picker.searched.push(spell_out(label.first_chars(max_searched_chars)))
     picker.labels.push(label)
     picker.details.push(detail)
     picker.matches.push(entry)
