@@ -100,7 +100,7 @@ fn search_for_long_labels(registry: Registry<Int>) {
   ]
 
   // The shorter ones are first, so that a search of it all fails before it uses up the memory.
-  for size in [4000, 1_000_000] {
+  for size in [4000, 1_000_000, 5_000_000] {
     for (name, piece, row_count) in shapes {
       label = piece.repeat(size.ceil_div(piece.char_count()))
       items: List<Item> = [Item { kind: "file", id: "1", label }]
