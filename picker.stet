@@ -118,7 +118,7 @@ internal fn Picker.rows(self, first: Size, count: Size) -> List<Row> {
 
   if @matches.is_empty() { return [] }
 
-  query = query_for(words_of(@text))
+  query = fuzzy.query(words_of(@text).join(" "))
   var rows = List<Row>()
   for index in first..min(first + count, @matches.size) {
     entry = @matches[index]
@@ -139,12 +139,16 @@ internal fn Picker.rows(self, first: Size, count: Size) -> List<Row> {
 fn search(labels: [Text], text: Str) -> List<Size> {
   words = words_of(text)
 
-  // A search can cost as much as its words times the labels, even if nothing matches. More words
-  // never match more labels, so a long paste is usually ruled out by its first few.
+  // A search can cost as much as its text times the labels, even if nothing matches. More text
+  // never matches more labels, so a long paste is usually ruled out by its first few words, or by
+  // the start of one that's very long.
   var count = 8
   loop {
-    matches = query_for(words.first_items(count)).best_match_indexes(labels, labels.size)
-    if matches.is_empty() or count >= words.size { return matches }
+    first_words = words.first_items(count).join(" ")
+    start = first_words.first_chars(count * max_searched_chars)
+    matches = fuzzy.query(start).best_match_indexes(labels, labels.size)
+    is_whole = count >= words.size and start.size == first_words.size
+    if matches.is_empty() or is_whole { return matches }
     count *= 2
   }
 }
@@ -157,5 +161,3 @@ fn words_of(text: Str) -> List<Text> {
   for word in unicode.words(lower) { words.add(word) }
   words.keys()
 }
-
-fn query_for(words: [Text]) -> fuzzy.Query { fuzzy.query(words.join(" ")) }

@@ -54,6 +54,12 @@ test "every word has to match, however many there are" {
   expect picker.rows(0, 1)[0].matched.size == words.size
 }
 
+test "all of a word has to match, however long it is" {
+  var picker = picker_of(["a", "xab", "ab"])
+  picker.set_text("a" + "\u{301}".repeat(each(7998, 7999, 8000, 50_000)) + "b")
+  expect picker.shown() == ["ab", "xab"]
+}
+
 test "a word that's typed twice counts once" {
   var picker = picker_of(["xa b", "a xb", "xb a", "b xa"])
   picker.set_text("a b")
