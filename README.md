@@ -88,6 +88,7 @@ For any commands, context and inputs (the claims start in proved.stet and sessio
 - It goes to the first panel that offers the command, in the chain that was given when the box opened.
 - What's issued is what was chosen, however a search ordered the rows. The command is the one that was highlighted at Enter. Each argument is what its prompt had highlighted, marked or typed at Enter, or else what the selection settled. An answer that was stepped back over doesn't count.
 - Each row has the label and detail of what picking it would give, and the view has just the page with the highlighted row, unless its size is 0. The trail has the command and its arguments in order, and the view's `parameter` is the one that the answer will go to.
+- Each of a row's `matched` offsets is the start of a character in its label, and they rise, with none repeated. Which characters they are is only tested.
 - The selection settles an argument just when the table above says so. That argument is never asked for, and an `:item` is never guessed from among several.
 - A prompt opens blank, with a row for every offered command, option or item. After that, only typing changes its text, and Backspace shortens it. Only `:toggle` changes a mark, on the highlighted row, and it does so just in an `:items` prompt.
 - `:highlight` goes to the row that it names, and Up and Down move by one and wrap around. A change of text highlights the first row, and setting the text to what it already is leaves the rows and the highlight alone.

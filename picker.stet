@@ -3,7 +3,7 @@
 
 import unicode
 import extra/fuzzy
-import ./spelling { original_offsets, spell_out }
+import ./spelling { are_character_starts, original_offsets, spell_out }
 
 // Only this much of a label is searched, since matching takes time and memory in proportion to a
 // label's length times the text's.
@@ -108,6 +108,7 @@ internal spec fn Picker.draws(self, row: Row) -> Bool {
   @matches.get(row.index) is some(entry)
     and @labels.get(entry) == row.label
     and @details.get(entry) == row.detail
+    and are_character_starts(row.matched, row.label)
     and row.is_highlighted == (row.index == @highlight)
     and row.is_marked == @marked.has(entry)
 }

@@ -18,6 +18,8 @@ internal fn spell_out(text: Str) -> Text {
 
 // Takes rising offsets into `spell_out(text)`, and returns those of the characters they came from.
 internal fn original_offsets(text: Str, spelled_offsets: [Size]) -> List<Size> {
+  claim are_character_starts(result, text)
+
   var offsets = List<Size>(), spelled_size = 0, done = 0
   for (offset, c) in unicode.char_indices(text) {
     if done == spelled_offsets.size { break }
@@ -28,6 +30,12 @@ internal fn original_offsets(text: Str, spelled_offsets: [Size]) -> List<Size> {
   }
 
   offsets
+}
+
+// Whether each offset is where one of the text's characters starts, and is past the one before.
+internal spec fn are_character_starts(offsets: [Size], text: Str) -> Bool {
+  (every offset in offsets { offset < text.size and text.is_boundary(offset) })
+    and every at in 1..offsets.size { offsets[at - 1] < offsets[at] }
 }
 
 // A letter whose capital only adds accents, such as ΐ, isn't here, since accents are ignored.
