@@ -105,4 +105,4 @@ The rest is only tested:
 
 test/large.stet runs 10,000 commands, 50 panels and 500,000 items. Opening the box there takes about 40 ms, opening the item prompt 250 ms, and a keystroke up to 20 ms. It also opens 150,000 commands, pastes megabytes into a search and searches for labels of five million characters, and fails if any step takes 5 s.
 
-Toggling or drawing a row takes time in proportion to the number of marks, so marking 200,000 items one by one takes 1.5 s.
+Since the typed text is never cut, a search takes time for each different word for as long as a label matches them all. Pasting a megabyte of different numbers that all match takes about 4 s, and a megabyte that's contrived to be slow can take a minute. Toggling or drawing a row takes time in proportion to the number of marks, so marking 200,000 items one by one takes 1.5 s.
