@@ -12,7 +12,7 @@ None.
 6. I'm not asked for what my selection settles, and the box never guesses among several selected things.
 7. Typing a label of up to 1,000 characters finds it, whether I type it as written, in capitals or in small letters.
 8. Searching never alters what's shown or issued: labels stay as they were given, and my text stays as I typed it.
-9. No one label, however long, lets a search freeze the app or use up its memory.
+9. No one label, however long, lets a search freeze the app or use up its memory. A huge paste of different words that all match is still slow, as README.md says.
 
 ## Other rules
 - A session never looks at the app again after the box opens, even if a panel closes or an item is deleted.
