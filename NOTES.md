@@ -4,15 +4,16 @@
 None.
 
 ## Rules that must always hold
-1. A command is never issued with a missing or wrongly typed argument.
+1. A command is never issued with a missing or wrongly typed argument. A required argument is never left out, and no suggestion gets an invalid value or an unlisted item into a command.
 2. A command goes to the panel that had focus when the box opened, or its nearest willing ancestor.
-3. Stepping back restores that prompt's text and highlighted row exactly.
+3. Stepping back restores a prompt exactly, and never puts a suggestion over what I typed, highlighted or marked.
 4. One opening of the box issues at most one command, and none after Escape.
-5. What's issued is what I chose: the rows that I picked, the text that I typed and what I had selected.
+5. What's issued is what I chose: the rows that I picked, the text that I typed, the suggestions that I accepted and what I had selected.
 6. I'm not asked for what my selection settles, and the box never guesses among several selected things.
 7. Typing a label of up to 1,000 characters finds it, whether I type it as written, in capitals or in small letters.
 8. Searching never alters what's shown or issued: labels stay as they were given, and my text stays as I typed it.
-9. No one label, however long, lets a search freeze the app or use up its memory. A huge paste of different words that all match is still slow, as README.md says.
+9. No one label, however long, lets a search freeze the app or use up its memory.
+10. Finish does just what Enter would, followed by Enter at each suggestion and Skip at each other optional prompt. It never picks a later row that nobody suggested.
 
 ## Other rules
 - A session never looks at the app again after the box opens, even if a panel closes or an item is deleted.
@@ -23,16 +24,25 @@ None.
 - A letter whose capital is several letters counts as those letters, in a label and in the typed text, so a typed ß lists any label with two s's. A label ranks and ties as if it were spelled out in the same case, with ß as ss and ẞ as SS.
 - The Greek iota below counts as ι even when it's written separately (U+0345), since its capital is a letter. A letter whose capital only adds accents, such as ΐ, is left as it is.
 - Only the first 1,000 code points of a label, as it was given, are searched. The rest plays no part in matching, ranking, ties or `matched`. The typed text is never cut.
+- A search lists nothing if its different words, spelled out and in small letters, total more than 10,000 code points. The spaces between them don't count.
 - A row's `matched` offsets are into its label as given. Each is the start of a character, and they rise. A ß is matched if either of its letters is.
 - Any kind of space separates the words of a search. A label has to match them all, in any order, and a word that's typed twice counts once.
 - The highlight returns to the first row when the text changes, but not when it's set to what it already was.
 - Up and Down wrap around. Highlighting a row that doesn't exist does nothing.
-- Arguments are asked for in the order of their parameters. None is optional or has a default.
+- Arguments are asked for in the order of their parameters.
+- Skip leaves out an optional argument, whatever is typed or marked. So does Enter at an optional typed prompt with no text, even if its check would accept that. A text of spaces isn't "no text".
+- The selection settles an optional argument as it does any other, and outranks every suggestion.
+- The app's suggestion outranks the registered one. If the app gives several for one parameter, the first valid one counts. One for a command or a parameter that doesn't exist is ignored.
+- A suggestion that's empty or invalid at its prompt is ignored as if never given. It has to be of the parameter's own type, so a whole number doesn't suit a number, or one item a prompt for several.
+- A registered value has to be a valid argument as it stands, so an infinite number, an empty list or a list that repeats an item is refused. Whether an item is listed is only known at its prompt.
+- An earlier argument's text is read as if it were typed at the prompt, and shown as the trail would then show it. So the text "007" opens a prompt for a whole number with "7".
+- A suggested text is untouched until something is inserted, even the same text, or it's changed. Inserting nothing leaves it untouched. A prompt with no suggested text is never untouched.
+- If a choice has the same option twice, a suggestion highlights the first.
 - A command with nothing left to ask is issued at once, with no confirmation.
 - A text argument is kept as it was typed, even if it's only spaces. Spaces around a number are ignored.
 - A command stays listed even if there are no items for one of its prompts. Enter is refused there.
 - Items with the same kind and id count as one, and the first is kept.
 - Marks survive a change of search, and marked items are issued in the order they were marked. The highlighted row counts only if nothing is marked.
 - Backspace deletes a whole character as a person sees it, such as a flag.
-- Stepping back skips arguments that the selection settled, and forgets the prompt that it leaves. From the list of commands it does nothing.
+- Stepping back visits each prompt that was skipped or that Finish passed, but not the arguments that the selection settled. It forgets the prompt that it leaves, so going forward works out suggestions afresh. From the list of commands it does nothing.
 - A refusal is shown until the next input.
