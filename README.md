@@ -77,6 +77,8 @@ Commands, choices and items are all searched by their labels, ignoring case and 
 
 Only the first 1,000 characters of a label are searched, counting Unicode code points in the label as you gave it. A word past that isn't found, even if the whole label is pasted. The row, the trail and the invocation still have the whole label, and the typed text is never cut.
 
+A search lists nothing if its different words, spelled out and in small letters, total more than 10,000 code points. The text stays as it was typed.
+
 ## Drawing
 `session.view(page_size)` returns the `trail` of what's been decided, the `parameter` that's being asked for, the `text`, the page of `rows` that has the highlight, the whole `row_count`, the `highlighted` index, and any `refusal`, which prints as a sentence. A row has an `index`, a `label`, a `detail`, the byte offsets that `matched`, `is_highlighted` and `is_marked`. A command's detail is the title of the panel that would handle it. A list that does its own scrolling can call `session.rows(first, count)`.
 

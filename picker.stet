@@ -9,6 +9,10 @@ import ./spelling { are_character_starts, original_offsets, spell_out }
 // label's length times the text's.
 const max_searched_chars = 1000
 
+// A search lists nothing if its different words total more than this, since each word costs time
+// for as long as a label matches them all.
+const max_query_chars = 10_000
+
 pub data Row {
   index: Size,  // Its position among all the rows that match, and not just those shown.
   label: Text,
@@ -139,6 +143,7 @@ internal fn Picker.rows(self, first: Size, count: Size) -> List<Row> {
 // Returns the entries whose labels match, with the best first.
 fn search(labels: [Text], text: Str) -> List<Size> {
   words = words_of(text)
+  if words.sum(word => word.char_count()) > max_query_chars { return [] }
 
   // A search can cost as much as its text times the labels, even if nothing matches. More text
   // never matches more labels, so a long paste is usually ruled out by its first few words, or by

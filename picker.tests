@@ -54,10 +54,13 @@ test "every word has to match, however many there are" {
   expect picker.rows(0, 1)[0].matched.size == words.size
 }
 
-test "all of a word has to match, however long it is" {
+test "all of a word has to match, up to the limit on a search" {
   var picker = picker_of(["a", "xab", "ab"])
-  picker.set_text("a" + "\u{301}".repeat(each(7998, 7999, 8000, 50_000)) + "b")
+  picker.set_text("a" + "\u{301}".repeat(each(7998, 7999, 8000, 9998)) + "b")
   expect picker.shown() == ["ab", "xab"]
+
+  picker.set_text("a" + "\u{301}".repeat(each(9999, 50_000)) + "b")
+  expect picker.shown().is_empty()
 }
 
 test "a word that's typed twice counts once" {

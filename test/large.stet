@@ -89,31 +89,50 @@ fn paste_into_search(registry: Registry<Int>, folder: Str) {
 // However long a label is, and whatever it's made of, it's quick to list and to search for, even
 // with all of it pasted.
 fn search_for_long_labels(registry: Registry<Int>) {
-  // Each has how many rows its own paste leaves: one if every word matches the label's start.
+  // Each has the longest of the sizes below at which its own paste finds it. That takes every word
+  // to match the label's start, and the different ones to be within the limit on a search.
   shapes: List<(Text, Text, Size)> = [
     ("one word", "abcdefghij", 0),
     ("Russian", "папка", 0),
     ("ligatures", "\u{fb03}", 0),
     ("accents", "e\u{301}", 0),
-    ("prose", "once upon a time ", 1),
-    ("numbers", List.filled_by(10_000, n => "{n} ").join(""), 1),
+    ("prose", "once upon a time ", 5_000_000),
+    ("numbers", List.filled_by(150_000, n => "{n} ").join(""), 4000),
   ]
 
   // The shorter ones are first, so that a search of it all fails before it uses up the memory.
   for size in [4000, 1_000_000, 5_000_000] {
-    for (name, piece, row_count) in shapes {
-      label = piece.repeat(size.ceil_div(piece.char_count()))
+    for (name, piece, longest_found) in shapes {
+      label = piece.repeat(size.ceil_div(piece.char_count())).first_chars(size)
       items: List<Item> = [Item { kind: "file", id: "1", label }]
       panel = Panel<Int> { id: "window", title: "Window", offers: [0] }
       var session = Session.open(registry, Context { focus_chain: [panel], items })
       send(edit session, "list a label of {name}, {size} long", :enter)
       send(edit session, "paste all of it", :set_text(label))
-      expect_rows(session, row_count)
+      expect_rows(session, if size <= longest_found { 1 } else { 0 })
       send(edit session, "paste its start", :set_text(label.first_chars(1000)))
       expect_rows(session, 1)
       send(edit session, "pick it", :enter)
       if session.view(0).trail[1] != label { panic("the trail is wrong") }
     }
+  }
+}
+
+// The slowest searches that the limit allows have a label that matches every word in many ways.
+fn search_at_the_limit(registry: Registry<Int>) {
+  searches: List<(Text, Text, List<Text>)> = [
+    ("numbers", "0123456789".repeat(100), List.filled_by(2500, n => "{1000 + n}")),
+    ("short runs", "ß".repeat(1000), List.filled_by(140, n => "s".repeat(1 + n))),
+    ("long runs", "ß".repeat(1000), List.filled_by(10, n => "s".repeat(1000 - n))),
+  ]
+
+  for (name, label, words) in searches {
+    items: List<Item> = [Item { kind: "file", id: "1", label }]
+    panel = Panel<Int> { id: "window", title: "Window", offers: [0] }
+    var session = Session.open(registry, Context { focus_chain: [panel], items })
+    _ = session.handle(:enter)
+    send(edit session, "paste {name} up to the limit", :set_text(words.join(" ")))
+    expect_rows(session, 1)
   }
 }
 
@@ -169,5 +188,6 @@ fn main() {
   paste_into_search(registry, "src")
   paste_into_search(registry, "папка")
   search_for_long_labels(registry)
+  search_at_the_limit(registry)
   open_with_many_commands()
 }

@@ -221,3 +221,20 @@ test "a label of 1,000 characters is found in any case, and the text isn't cut" 
   expect found(:item, [label], text) == [(label, every_offset)]
   expect found(:item, [label], text + "z").size == 0
 }
+
+// Returns the numbers from 1000 on, which have four digits each, with spaces between.
+fn numbers(count: Size) -> Text { List.filled_by(count, n => "{1000 + n}").join(" ") }
+
+test "a search lists nothing once its different words total more than 10,000 code points" {
+  listing = each(Listing.all)
+  labels: List<Text> = ["0123456789".repeat(4)]
+  expect found(listing, labels, numbers(2500)).size == 1
+  expect found(listing, labels, numbers(2500) + " 1000").size == 1
+  expect found(listing, labels, numbers(2500) + " 7").size == 0
+}
+
+test "the words are counted in code points, spelled out and in small letters" {
+  labels: List<Text> = ["0123456789".repeat(4) + " ssss éééé"]
+  expect found(:item, labels, numbers(2499) + each(" éééé ÉÉÉÉ", " ßß SSSS ẞss")).size == 1
+  expect found(:item, labels, numbers(2499) + each(" ééé éé", " ßß s")).size == 0
+}
