@@ -57,6 +57,14 @@ pub type Kind =
   | item(Text)   // One Item of this kind.
   | items(Text)  // One or more.
 
+// Whether its answer is typed, and not picked from rows.
+internal fn Kind.is_typed(self) -> Bool {
+  match self {
+    :text | :checked_text(_) | :integer(_, _) | :number(_, _) => true
+    :yes_no | :choice(_) | :item(_) | :items(_) => false
+  }
+}
+
 // The app's own rule for a text, such as a date's. It returns what's wrong, or none to accept it.
 pub type TextCheck = fn(Str) -> Text?
 
@@ -68,6 +76,7 @@ pub type Value =
   | choice(Text)
   | item(Item)
   | items(List<Item>)
+  | left_out  // An optional argument that wasn't given. It fits no Kind.
 
 // Returns the value as a person would read it.
 pub fn Value.label(self) -> Text {
@@ -78,6 +87,7 @@ pub fn Value.label(self) -> Text {
     :yes_no(is_yes) => if is_yes { "Yes" } else { "No" }
     :item(item) => item.label
     :items(items) => items.map(item => item.label).join(", ")
+    :left_out => "(none)"
   }
 }
 
@@ -85,13 +95,14 @@ internal fn Value.detail(self) -> Text {
   if self is :item(item) | :items([item]) { item.detail } else { "" }
 }
 
-// Why Enter wasn't accepted.
+// Why an answer, or Skip, wasn't accepted.
 pub type Refusal =
   | needs_text
   | needs_integer(Int, Int)
   | needs_number(F64, F64)
   | needs_row
   | failed_check(Text)
+  | not_optional
 
 pub Refusal is Shown {
   fn text(self) -> Text {
@@ -101,6 +112,7 @@ pub Refusal is Shown {
       :needs_number(low, high) => "Type a number from {low} to {high}"
       :needs_row => "There's nothing to pick"
       :failed_check(complaint) => complaint
+      :not_optional => "This can't be left out"
     }
   }
 }
@@ -128,7 +140,7 @@ pub spec fn reads_as(text: Str, kind: Kind, value: Value) -> Bool {
     :text(kept) => kept == text
     :integer(n) => unicode.trim(text).to_int() == n
     :number(x) => identical(unicode.trim(text).to_float(), some(x))
-    :yes_no(_) | :choice(_) | :item(_) | :items(_) => false
+    :yes_no(_) | :choice(_) | :item(_) | :items(_) | :left_out => false
   }
 }
 

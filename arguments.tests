@@ -41,5 +41,6 @@ test "a refusal says what to type" {
   expect "{Refusal.needs_number(0.25, 4.0)}" == "Type a number from 0.25 to 4"
   expect "{Refusal.needs_text}" == "Type something first"
   expect "{Refusal.needs_row}" == "There's nothing to pick"
+  expect "{Refusal.not_optional}" == "This can't be left out"
   expect "{Refusal.failed_check("No slashes")}" == "No slashes"
 }

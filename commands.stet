@@ -1,12 +1,18 @@
 // The commands that an app registers. An Action is the app's own name for one, usually a case of a
 // variant, so that the compiler catches a misspelled or unhandled command.
 
-import ./arguments { Kind }
+import ./arguments { Kind, Value, fits }
 
 pub data Parameter {
   name: Text,  // What the prompt shows, and what the argument is read by.
   kind: Kind,
   from_selection: Bool = false,  // Skips the prompt when the selection settles the argument.
+  is_optional: Bool = false,     // Lets the argument be left out.
+}
+
+// Whether a command may be issued with this as the parameter's argument.
+pub spec fn Parameter.allows(self, value: Value) -> Bool {
+  if value is :left_out { @is_optional } else { fits(value, @kind) }
 }
 
 pub data Command<Action: Owned + Key + Copy> {

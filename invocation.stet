@@ -1,7 +1,7 @@
 // A command that's collecting its arguments, and the invocation that it becomes. Only this module
 // can make an Invocation, so code that's handed one needn't check it.
 
-import ./arguments { Item, Value, fits }
+import ./arguments { Item, Value }
 import ./commands { Command, Parameter, has_distinct_names }
 import ./selection { Selection }
 
@@ -13,9 +13,9 @@ pub type Invocation<Action: Owned + Key + Copy> {
 }
   claim is_complete(@values, @parameters)
 
-// Whether no argument is missing or wrongly typed.
+// Whether no argument is missing or wrongly typed, and only optional ones are left out.
 pub spec fn is_complete(values: [Value], parameters: [Parameter]) -> Bool {
-  values.size == parameters.size and every at, value in values { fits(value, parameters[at].kind) }
+  values.size == parameters.size and every at, value in values { parameters[at].allows(value) }
 }
 
 pub fn Invocation.get(self, name: Str) -> read Value? {
@@ -31,6 +31,14 @@ pub fn Invocation.get(self, name: Str) -> read Value? {
 
 // These read an argument by its parameter's name. They panic if the command has no such parameter,
 // or declares it with another type, since that's a mistake in the app and not in what was typed.
+// Ask `is_left_out` before reading an optional one, since that has no type when it's left out.
+
+pub fn Invocation.is_left_out(self, name: Str) -> Bool {
+  require @get(name) is not none
+  claim result == (@get(name) is some(:left_out))
+
+  @get(name) is some(:left_out)
+}
 
 // Reads a :text or a :checked_text.
 pub fn Invocation.text(self, name: Str) -> Text {
@@ -96,7 +104,7 @@ internal type Draft<Action: Owned + Key + Copy> {
   pub readonly values: List<Value>,
 }
   claim @values.size <= @command.parameters.size
-  claim every at, value in @values { fits(value, @command.parameters[at].kind) }
+  claim every at, value in @values { @command.parameters[at].allows(value) }
 
 internal fn Draft.new(take command: Command<Action>, take panel: Text) -> Draft<Action> {
   Draft { command, panel, values: [] }
@@ -115,7 +123,7 @@ internal fn Draft.pending(self) -> read Parameter? {
 }
 
 internal fn Draft.supply(edit self, take value: Value) {
-  proved require @pending() is some(parameter) and fits(value, parameter.kind)
+  proved require @pending() is some(parameter) and parameter.allows(value)
 
   @values.push(value)
 }

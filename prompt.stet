@@ -104,6 +104,10 @@ internal fn Prompt.takes_several(self) -> Bool {
   @parameter() is some(parameter) and parameter.kind is :items(_)
 }
 
+internal fn Prompt.is_optional(self) -> Bool {
+  @parameter() is some(parameter) and parameter.is_optional
+}
+
 internal fn Prompt.trail(self) -> List<Text> {
   claim if @question is :next_argument(draft, _) {
     result.size == 1 + draft.values.size
@@ -117,8 +121,18 @@ internal fn Prompt.trail(self) -> List<Text> {
   [draft.command.title] + draft.values.map(value => value.label())
 }
 
+// The two ways to move on from a prompt.
+internal type Reply = answer | skip
+
+internal fn Prompt.reply(self, reply: Reply) -> Draft<Action> fails Refusal {
+  match reply {
+    :answer => @answer()
+    :skip => @skip()
+  }
+}
+
 // Returns the command as it stands with this prompt's answer.
-internal fn Prompt.answer(self) -> Draft<Action> fails Refusal {
+fn Prompt.answer(self) -> Draft<Action> fails Refusal {
   claim if succeeds {
     match @question {
       :which_command(drafts) => @picker.matches.get(@picker.highlight) is some(entry)
@@ -139,15 +153,29 @@ internal fn Prompt.answer(self) -> Draft<Action> fails Refusal {
     :next_argument(draft, options) => {
       parameter = draft.pending() else panic("a complete command has no prompt")
       var answered = copy draft
-      answered.supply(read_value(parameter.kind, options, @picker))
+      answered.supply(read_value(parameter, options, @picker))
       answered
     }
   }
 }
 
-fn read_value(kind: Kind, options: [Value], picker: Picker) -> Value fails Refusal {
-  match kind {
-    :text | :checked_text(_) | :integer(_, _) | :number(_, _) => kind.parse(picker.text)
+// Returns the command as it stands with this prompt's argument left out.
+fn Prompt.skip(self) -> Draft<Action> fails Refusal {
+  :next_argument(draft, _) = @question else fail :not_optional
+  if not @is_optional() { fail :not_optional }
+
+  var skipped = copy draft
+  skipped.supply(:left_out)
+  skipped
+}
+
+fn read_value(parameter: Parameter, options: [Value], picker: Picker) -> Value fails Refusal {
+  if parameter.is_optional and parameter.kind.is_typed() and picker.text.is_empty() {
+    return :left_out
+  }
+
+  match parameter.kind {
+    :text | :checked_text(_) | :integer(_, _) | :number(_, _) => parameter.kind.parse(picker.text)
     :yes_no | :choice(_) | :item(_) => options[picked_entry(picker)]
     :items(_) if picker.marked.is_empty() => options[picked_entry(picker)]
     :items(_) => :items(picker.marked.map(entry => sole_item(options[entry])))

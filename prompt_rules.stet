@@ -125,8 +125,12 @@ internal spec fn Prompt.chooses(self, value: Value) -> Bool {
   :next_argument(draft, options) = @question else return false
   parameter = draft.command.parameters.get(draft.values.size) else return false
   match parameter.kind {
-    :text | :checked_text(_) | :integer(_, _) | :number(_, _) =>
+    :text | :checked_text(_) | :integer(_, _) | :number(_, _) => if parameter.is_optional
+        and @picker.text == "" {
+      value is :left_out
+    } else {
       reads_as(@picker.text, parameter.kind, value)
+    }
     :items(_) if @picker.marked.size > 0 => value is :items(items)
       and items.size == @picker.marked.size
       and every at, entry in @picker.marked {

@@ -5,7 +5,7 @@ import ./commands { Parameter, Registry }
 import ./focus { goes_to }
 import ./invocation { Invocation, is_complete }
 import ./picker { Picker, Row }
-import ./prompt { Context, Prompt, was_chosen }
+import ./prompt { Context, Prompt, Reply, was_chosen }
 
 pub type Input =
   | insert(Text)    // Adds to the end of the text.
@@ -17,6 +17,7 @@ pub type Input =
   | highlight(Int)  // Goes to the row with this index, if there is one.
   | toggle          // Marks or unmarks the highlighted row, in a prompt for several items.
   | enter
+  | skip  // Leaves an optional argument out, whatever is typed or marked.
   | escape
 
 pub type Session<Action: Owned + Key + Copy> {
@@ -114,7 +115,8 @@ pub fn Session.handle(edit self, input: Input) -> Invocation<Action>? {
     :down => @prompt.picker.move_by(1)
     :highlight(row) => @prompt.picker.move_to(row)
     :toggle => if @prompt.takes_several() { @prompt.picker.toggle_mark() }
-    :enter => return @step_forward()
+    :enter => return @step_forward(:answer)
+    :skip => return @step_forward(:skip)
     :escape => @is_open = false
   }
 
@@ -149,12 +151,12 @@ spec fn is_edited_by(input: Input, before: Picker, after: Picker) -> Bool {
       before.matches.get(before.highlight) == entry
         or after.marked.has(entry) == before.marked.has(entry)
     }
-    :back | :enter | :escape => identical(after, before)
+    :back | :enter | :skip | :escape => identical(after, before)
   }
 }
 
-fn Session.step_forward(edit self) -> Invocation<Action>? {
-  var draft = @prompt.answer() catch refusal {
+fn Session.step_forward(edit self, reply: Reply) -> Invocation<Action>? {
+  var draft = @prompt.reply(reply) catch refusal {
     @refusal = refusal
     return none
   }
@@ -185,7 +187,7 @@ pub data View {
   rows: List<Row>,
   row_count: Size,     // How many match, on all pages.
   highlighted: Size?,  // The highlighted row's index.
-  refusal: Refusal?,   // Why the last input, an Enter, wasn't accepted.
+  refusal: Refusal?,   // Why the last input wasn't accepted.
 }
 
 // Returns what to draw, with the page of rows that has the highlight.

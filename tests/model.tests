@@ -27,7 +27,7 @@ type Model {
   context: Context<Int>,
   screen: Screen = Screen {},
   past: List<Screen> = [],
-  was_refused: Bool = false,
+  refusal: Refusal? = none,
   is_open: Bool = true,
 }
 
@@ -121,6 +121,10 @@ fn Model.is_reordered(self) -> Bool {
   lines.get(@screen.row) != @all_lines().filter(line => lines.has(line)).get(@screen.row)
 }
 
+fn is_typed(kind: Kind) -> Bool {
+  kind is :text | :checked_text(_) | :integer(_, _) | :number(_, _)
+}
+
 fn typed_value(kind: Kind, text: Str) -> Value? {
   match kind {
     :text if text != "" => :text(text)
@@ -144,7 +148,12 @@ fn selected_value(parameter: Parameter, selection: Selection) -> Value? {
 
 fn Model.enter(edit self) -> Issued? {
   var next = Screen { command: @screen.command, values: @screen.values }
-  if not @screen.marked.is_empty() {
+  if @asked(@screen) is some(asked)
+      and asked.is_optional
+      and is_typed(asked.kind)
+      and @screen.text == "" {
+    next.values.push(:left_out)
+  } else if not @screen.marked.is_empty() {
     next.values.push(:items(@screen.marked))
   } else if @lines().get(@screen.row) is some(line) {
     match line.pick {
@@ -156,10 +165,23 @@ fn Model.enter(edit self) -> Issued? {
       and typed_value(asked.kind, @screen.text) is some(value) {
     next.values.push(value)
   } else {
-    @was_refused = true
+    @refusal = refusal_for(@asked(@screen)?.kind)
     return none
   }
 
+  @move_on(next)
+}
+
+fn Model.skip(edit self) -> Issued? {
+  if @asked(@screen)?.is_optional != true {
+    @refusal = :not_optional
+    return none
+  }
+
+  @move_on(Screen { command: @screen.command, values: @screen.values + [Value.left_out] })
+}
+
+fn Model.move_on(edit self, take next: Screen) -> Issued? {
   while @asked(next) is some(parameter) {
     value = selected_value(parameter, @context.selection) else {
       @past.push(replace(edit @screen, next))
@@ -181,7 +203,7 @@ fn Model.retype(edit self, take text: Text) {
 fn Model.handle(edit self, input: Input) -> Issued? {
   if not @is_open { return none }
 
-  @was_refused = false
+  @refusal = none
   lines = @lines()
   last = max(lines.size - 1, 0)
   match input {
@@ -201,6 +223,7 @@ fn Model.handle(edit self, input: Input) -> Issued? {
       }
     }
     :enter => return @enter()
+    :skip => return @skip()
     :escape => @is_open = false
   }
 
@@ -216,6 +239,7 @@ fn in_words(value: Value) -> Text {
     :yes_no(false) => "No"
     :item(item) => item.label
     :items(items) => items.map(item => item.label).join(", ")
+    :left_out => "(none)"
   }
 }
 
@@ -251,15 +275,14 @@ fn Model.view(self, page_size: Size) -> View {
     })
   }
 
-  parameter = @asked(@screen)
   View {
     trail: @trail(),
-    parameter,
+    parameter: @asked(@screen),
     text: @screen.text,
     rows,
     row_count: lines.size,
     highlighted: if lines.is_empty() { none } else { @screen.row },
-    refusal: if @was_refused { refusal_for(parameter?.kind) } else { none },
+    refusal: @refusal,
   }
 }
 
@@ -293,6 +316,7 @@ fn random_command(edit rng: random.Rng, action: Int) -> Command<Int> {
     name: "{at}",
     kind: one_of(edit rng, kinds),
     from_selection: rng.below(3) == 0,
+    is_optional: rng.below(3) == 0,
   })
 
   Command {
@@ -336,12 +360,13 @@ fn random_context(edit rng: random.Rng, actions: [Int]) -> Context<Int> {
 
 fn random_input(edit rng: random.Rng) -> Input {
   text = one_of(edit rng, ["", "a", "b", "A", "B", "aB", " ", "b a b", "1", "7", "2.5", "s", "ß"])
-  match rng.below(100) {
+  match rng.below(106) {
     0 => :escape
     1..=30 => :enter
     31..=50 => :set_text(text)
     51..=55 => :insert(text)
     56..=60 => :highlight(rng.below(5) - 1)
+    61..=66 => :skip
     else => one_of(edit rng, [Input.backspace, :back, :up, :down, :toggle, :toggle])
   }
 }

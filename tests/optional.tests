@@ -1,0 +1,61 @@
+// Arguments that may be left out, as an app sees them.
+
+import palette { Input, Parameter, Session }
+import ./office { after, ann, bo, command, issued, new_ticket, press }
+
+fn at_assignee() -> Session<Text> {
+  after(new_ticket(), [:enter, :insert("Jam"), :enter, :enter])
+}
+
+test "Skip is refused among the commands and at a required prompt, and changes nothing" {
+  inputs: List<Input> = [:enter, :insert("Jam"), :enter, :down]
+  var session = after(new_ticket(), inputs[..each(0..=4)])
+  before = session.view(9)
+  press(edit session, [:skip])
+  expect session.view(9) == palette.View { ..before, refusal: :not_optional }
+}
+
+test "an optional prompt still refuses a bad answer, and stepping back shows what was skipped" {
+  var session = at_assignee()
+  press(edit session, [:insert("zz"), :enter])
+  expect session.view(9).refusal == :needs_row
+
+  press(edit session, [:skip, :insert(each("0", " ")), :enter])
+  expect session.view(9).refusal == :needs_integer(1, 365)
+
+  press(edit session, [:backspace, :enter])
+  expect session.view(9).parameter?.name == "Watchers"
+  expect session.view(9).trail == ["New ticket", "Jam", "Urgent", "(none)", "(none)"]
+
+  press(edit session, [:back, :back])
+  view = session.view(9)
+  expect view.parameter?.name == "Assignee" and view.text == "zz" and view.row_count == 0
+}
+
+test "Skip leaves an argument out, whatever is highlighted, typed or marked" {
+  values = issued(at_assignee(), [:down, :skip, :insert("7"), :skip, :toggle, :skip])
+  expect values[2..] == [:left_out, :left_out, :left_out]
+}
+
+test "Enter at an optional list takes the highlighted row" {
+  values = issued(at_assignee(), [:enter, :insert("7"), :enter, :down, :enter])
+  expect values[2..] == [:item(ann), :integer(7), :items([bo])]
+}
+
+fn accept_anything(_text: Str) -> Text? { none }
+
+test "a left-out argument is told from every text" {
+  note = Parameter { name: "Note", kind: :checked_text(accept_anything), is_optional: true }
+  var blank = after(command("Save", [note]), [:enter])
+  expect (try blank.handle(:enter)).is_left_out("Note")
+
+  text: Text = each(" ", "(none)")
+  var typed = after(command("Save", [note]), [:enter, :insert(text)])
+  saved = try typed.handle(:enter)
+  expect not saved.is_left_out("Note") and saved.text("Note") == text
+}
+
+test "the selection settles an optional argument" {
+  user = Parameter { name: "User", kind: :item("user"), from_selection: true, is_optional: true }
+  expect issued(after(command("Greet", [user]), [], [bo]), [:enter]) == [:item(bo)]
+}
