@@ -134,6 +134,25 @@ pub spec fn fits(value: Value, kind: Kind) -> Bool {
   }
 }
 
+// Whether a prompt of this kind could be answered with the value. An infinite number can't be
+// typed.
+internal fn Kind.admits(self, value: Value) -> Bool {
+  claim result == (fits(value, self) and if value is :number(x) { x.is_finite() } else { true })
+
+  match self {
+    :text => value is :text(text) and not text.is_empty()
+    :checked_text(complaint_about) => value is :text(text) and complaint_about(text) is none
+    :integer(low, high) => value is :integer(n) and low <= n <= high
+    :number(low, high) => value is :number(x) and low <= x <= high and x.is_finite()
+    :yes_no => value is :yes_no(_)
+    :choice(options) => value is :choice(option) and options.has(option)
+    :item(wanted) => value is :item(item) and item.kind == wanted
+    :items(wanted) => value is :items(items)
+      and not items.is_empty()
+      and distinct_items(items, wanted).size == items.size
+  }
+}
+
 // Whether the text is a valid answer for this kind, and stands for this value.
 pub spec fn reads_as(text: Str, kind: Kind, value: Value) -> Bool {
   fits(value, kind) and match value {

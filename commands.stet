@@ -8,7 +8,13 @@ pub data Parameter {
   kind: Kind,
   from_selection: Bool = false,  // Skips the prompt when the selection settles the argument.
   is_optional: Bool = false,     // Lets the argument be left out.
+  suggestion: Suggestion? = none,
 }
+
+// What a prompt opens with.
+pub type Suggestion =
+  | value(Value)
+  | argument(Text)  // The trail's text for the earlier parameter of this name.
 
 // Whether a command may be issued with this as the parameter's argument.
 pub spec fn Parameter.allows(self, value: Value) -> Bool {
@@ -31,6 +37,9 @@ pub type Flaw =
   | no_valid_value(Text)
   | not_selectable(Text)
   | shares_selection(Text)
+  | suggests_invalid_value(Text)
+  | suggests_unknown_argument(Text)
+  | suggests_text_for_list(Text)
 
 pub BadCommand is Shown {
   fn text(self) -> Text {
@@ -40,6 +49,9 @@ pub BadCommand is Shown {
       :no_valid_value(name) => "no value would fit its parameter {name}"
       :not_selectable(name) => "no selection could fill its parameter {name}"
       :shares_selection(name) => "its parameter {name} takes the same selection as an earlier one"
+      :suggests_invalid_value(name) => "its parameter {name} suggests a value that doesn't fit"
+      :suggests_unknown_argument(name) => "its parameter {name} suggests no earlier argument"
+      :suggests_text_for_list(name) => "its parameter {name} is picked, so it can't suggest a text"
     }
 
     "can't register {@title}: {reason}"
@@ -82,6 +94,7 @@ fn Registry.flaw_in(self, command: Command<Action>) -> Flaw? {
     earlier = command.parameters[..at]
     if earlier.any(other => other.name == parameter.name) { return :repeated_name(parameter.name) }
     if not has_values(parameter.kind) { return :no_valid_value(parameter.name) }
+    if flaw_in_suggestion(parameter, earlier) is some(flaw) { return flaw }
     if not parameter.from_selection { continue }
 
     // Two that shared a source would compare a file with itself, or move a folder into itself.
@@ -92,6 +105,16 @@ fn Registry.flaw_in(self, command: Command<Action>) -> Flaw? {
   }
 
   none
+}
+
+fn flaw_in_suggestion(parameter: Parameter, earlier: [Parameter]) -> Flaw? {
+  match try parameter.suggestion {
+    :value(value) if not parameter.kind.admits(value) => :suggests_invalid_value(parameter.name)
+    :argument(name) if not earlier.any(other => other.name == name) =>
+      :suggests_unknown_argument(parameter.name)
+    :argument(_) if not parameter.kind.is_typed() => :suggests_text_for_list(parameter.name)
+    :value(_) | :argument(_) => none
+  }
 }
 
 // Whether a prompt of this kind could be answered. An infinite number can't be typed.

@@ -1,3 +1,5 @@
+import ./arguments { Item }
+
 fn register(take parameters: List<Parameter>) {
   var registry = Registry<Text>.new()
   registry.add(Command { action: "resize", title: "Resize", parameters })
@@ -100,4 +102,59 @@ test "one selection can't fill two parameters" {
 test "a choice can't come from the selection" {
   mode = selected("Mode", each(Kind.yes_no, Kind.choice(["fast"])))
   expect register([mode]) fails BadCommand { flaw: :not_selectable("Mode"), .. }
+}
+
+fn complain_of_slash(text: Str) -> Text? {
+  if text.has('/') { "No slashes" } else { none }
+}
+
+const ann = Item { kind: "user", id: "1", label: "Ann" }
+const notes = Item { kind: "file", id: "2", label: "notes.md" }
+
+test "a suggested value has to fit" {
+  // Each has a value that fits, and some that don't.
+  cases: List<(Kind, Value, List<Value>)> = [
+    (:text, :text(" "), [:text(""), :choice("a")]),
+    (:checked_text(complain_of_slash), :text(""), [:text("a/b")]),
+    (:integer(1, 99), :integer(99), [:integer(0), :integer(100), :text("4"), :number(4.0)]),
+    (:number(0.0, F64.infinity()), :number(0.0), [:number(-0.5), :number(F64.infinity())]),
+    (:number(0.0, 9.0), :number(9.0), [:number(9.5), :number(0.0 / 0.0), :integer(4)]),
+    (:yes_no, :yes_no(false), [:choice("No")]),
+    (:choice(["PDF", "HTML"]), :choice("HTML"), [:choice("html"), :text("HTML")]),
+    (:item("user"), :item(ann), [:item(notes), :items([ann])]),
+    (:items("user"), :items([ann]), [:items([]), :items([ann, notes]), :items([ann, ann])]),
+  ]
+
+  for (kind, good, bad) in cases {
+    it = Parameter { name: "It", kind, is_optional: true, suggestion: :value(good) }
+    expect register([it]) succeeds
+    for value in bad + [Value.left_out] {
+      expect register([Parameter { ..it, suggestion: :value(value) }]) fails BadCommand {
+        flaw: :suggests_invalid_value("It"),
+        ..,
+      }
+    }
+  }
+}
+
+test "a suggested argument has to be an earlier one" {
+  first = Parameter { name: "First", kind: :yes_no }
+  last = Parameter { name: "Last", kind: :text }
+  good = Parameter { name: "It", kind: :text, suggestion: :argument("First") }
+  expect register([first, last, good]) succeeds
+
+  bad = Parameter { ..good, suggestion: :argument(each("It", "Last", "Other")) }
+  expect register([first, bad, last]) fails BadCommand {
+    flaw: :suggests_unknown_argument("It"),
+    ..,
+  }
+}
+
+test "a picked parameter can't suggest an argument" {
+  kind = each(Kind.yes_no, Kind.choice(["a"]), Kind.item("user"), Kind.items("user"))
+  picked = Parameter { name: "It", kind, suggestion: :argument("First") }
+  expect register([Parameter { name: "First", kind }, picked]) fails BadCommand {
+    flaw: :suggests_text_for_list("It"),
+    ..,
+  }
 }

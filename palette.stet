@@ -24,6 +24,7 @@ pub type Command<Action> = commands.Command<Action>
 pub type Flaw = commands.Flaw
 pub type Parameter = commands.Parameter
 pub type Registry<Action> = commands.Registry<Action>
+pub type Suggestion = commands.Suggestion
 
 // When the box opens, say where the focus is and what's selected.
 pub type Context<Action> = prompt.Context<Action>
