@@ -122,6 +122,11 @@ internal fn Draft.pending(self) -> read Parameter? {
   @command.parameters.get(@values.size)
 }
 
+// Returns the named parameter's argument, if it has one yet.
+internal fn Draft.get(self, name: Str) -> read Value? {
+  @values.get(try @command.parameters.find_where(parameter => parameter.name == name))
+}
+
 internal fn Draft.supply(edit self, take value: Value) {
   proved require @pending() is some(parameter) and parameter.allows(value)
 

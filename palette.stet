@@ -11,6 +11,7 @@ import ./picker
 import ./prompt
 import ./selection
 import ./session
+import ./suggestions
 
 // Arguments.
 pub type Item = arguments.Item
@@ -26,10 +27,11 @@ pub type Parameter = commands.Parameter
 pub type Registry<Action> = commands.Registry<Action>
 pub type Suggestion = commands.Suggestion
 
-// When the box opens, say where the focus is and what's selected.
+// When the box opens, say where the focus is, what's selected and what to suggest.
 pub type Context<Action> = prompt.Context<Action>
 pub type Panel<Action> = focus.Panel<Action>
 pub type Selection = selection.Selection
+pub type Suggested<Action> = suggestions.Suggested<Action>
 
 // Then give the Session each Input, and draw its View, until it closes.
 pub type Session<Action> = session.Session<Action>

@@ -29,6 +29,8 @@ internal type Picker {
   pub readonly matches: List<Size>,  // The entry in each row.
   pub readonly highlight: Size = 0,
   pub readonly text: Text = "",
+  // Whether the text is a suggestion that typing replaces.
+  pub readonly is_untouched: Bool = false,
   pub readonly marked: List<Size> = [],  // Entries, in the order they were marked.
 }
   claim @matches.is_empty() or @highlight < @matches.size
@@ -38,7 +40,7 @@ internal type Picker {
 internal fn Picker.new(take entries: List<(Text, Text)>) -> Picker {
   claim result.labels.size == (old entries).size and result.details.size == (old entries).size
   claim every at, entry in old entries { (result.labels[at], result.details[at]) == entry }
-  claim result.is_untouched()
+  claim result.is_blank()
 
   var picker = Picker { labels: [], details: [], searched: [], matches: [] }
   for entry, (label, detail) in take entries {
@@ -52,8 +54,9 @@ internal fn Picker.new(take entries: List<(Text, Text)>) -> Picker {
 }
 
 // Whether nothing is typed or marked, and every entry has a row, with the first one highlighted.
-internal spec fn Picker.is_untouched(self) -> Bool {
+internal spec fn Picker.is_blank(self) -> Bool {
   @text == ""
+    and not @is_untouched
     and @marked.size == 0
     and @highlight == 0
     and @matches.size == @labels.size
@@ -75,6 +78,20 @@ internal fn Picker.set_text(edit self, text: Str) {
   @matches = search(@searched, text)
   @highlight = 0
   @text = text
+  @is_untouched = false
+}
+
+internal fn Picker.suggest_text(edit self, text: Str) {
+  @set_text(text)
+  @is_untouched = true
+}
+
+// Adds to the end of the text, or replaces one that's untouched.
+internal fn Picker.insert(edit self, text: Str) {
+  if text.is_empty() { return }
+
+  @set_text(if @is_untouched { copy text } else { @text + text })
+  @is_untouched = false  // Even if the suggestion was replaced by itself.
 }
 
 // Deletes what a person sees as the last character, such as a whole flag or an accented letter.

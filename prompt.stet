@@ -8,12 +8,14 @@ import ./focus { Panel, find_handlers, goes_to, is_nearest_willing }
 import ./invocation { Draft }
 import ./picker { Picker }
 import ./selection { Selection }
+import ./suggestions { Preset, Suggested, find_preset }
 
 // How things stood in the app when the box opened.
 pub data Context<Action: Owned + Key + Copy> {
   focus_chain: List<Panel<Action>>,  // The focused panel first, and then each of its ancestors.
   selection: Selection = Selection {},
   items: List<Item> = [],  // What an item prompt lists, after those that are selected.
+  suggestions: List<Suggested<Action>> = [],
 }
 
 // Each list has what the picker's entries stand for, in the same order.
@@ -23,6 +25,7 @@ internal type Question<Action: Owned + Key + Copy> =
 
 internal type Prompt<Action: Owned + Key + Copy> {
   pub readonly question: Question<Action>,
+  pub readonly preset: Preset? = none,  // The suggestion that it opened with.
   pub picker: Picker,
 }
   // Whichever row is picked, it's a valid answer.
@@ -38,7 +41,7 @@ internal fn Prompt.for_command(
   chain: [Panel<Action>],
 ) -> Prompt<Action> {
   claim result.comes_from(registry, chain) and result.is_labeled(chain)
-  claim result.picker.is_untouched()
+  claim result.picker.is_blank()
   claim every action, _ in registry.commands {
     if any panel in chain { panel.offers.has(action) } { result.lists_command(action) }
   }
@@ -65,13 +68,16 @@ internal fn Prompt.for_argument(
   take draft: Draft<Action>,
   context: Context<Action>,
 ) -> Prompt<Action> {
-  claim result.is_labeled(context.focus_chain) and result.picker.is_untouched()
+  claim result.is_labeled(context.focus_chain) and result.picker.is_blank()
   claim result.lists_every_option(context)
 
   parameter = draft.pending() else panic("a complete command needs no prompt")
   options = options_for(parameter.kind, context.selection.items, context.items)
-  picker = Picker.new(options.map(option => (option.label(), option.detail())))
-  Prompt { question: :next_argument(draft, options), picker }
+  preset = find_preset(draft, context.suggestions)
+  var picker = Picker.new(options.map(option => (option.label(), option.detail())))
+  if preset is some(:typed(value)) { picker.suggest_text(value.label()) }
+
+  Prompt { question: :next_argument(draft, options), preset, picker }
 }
 
 fn options_for(kind: Kind, selected: [Item], others: [Item]) -> List<Value> {
@@ -153,7 +159,7 @@ fn Prompt.answer(self) -> Draft<Action> fails Refusal {
     :next_argument(draft, options) => {
       parameter = draft.pending() else panic("a complete command has no prompt")
       var answered = copy draft
-      answered.supply(read_value(parameter, options, @picker))
+      answered.supply(@read_value(parameter, options))
       answered
     }
   }
@@ -169,16 +175,19 @@ fn Prompt.skip(self) -> Draft<Action> fails Refusal {
   skipped
 }
 
-fn read_value(parameter: Parameter, options: [Value], picker: Picker) -> Value fails Refusal {
-  if parameter.is_optional and parameter.kind.is_typed() and picker.text.is_empty() {
+fn Prompt.read_value(self, parameter: Parameter, options: [Value]) -> Value fails Refusal {
+  // Its text needn't read back as exactly this value: -0.0 is shown as 0.
+  if @picker.is_untouched and @preset is some(:typed(value)) { return value }
+
+  if parameter.is_optional and parameter.kind.is_typed() and @picker.text.is_empty() {
     return :left_out
   }
 
   match parameter.kind {
-    :text | :checked_text(_) | :integer(_, _) | :number(_, _) => parameter.kind.parse(picker.text)
-    :yes_no | :choice(_) | :item(_) => options[picked_entry(picker)]
-    :items(_) if picker.marked.is_empty() => options[picked_entry(picker)]
-    :items(_) => :items(picker.marked.map(entry => sole_item(options[entry])))
+    :text | :checked_text(_) | :integer(_, _) | :number(_, _) => parameter.kind.parse(@picker.text)
+    :yes_no | :choice(_) | :item(_) => options[picked_entry(@picker)]
+    :items(_) if @picker.marked.is_empty() => options[picked_entry(@picker)]
+    :items(_) => :items(@picker.marked.map(entry => sole_item(options[entry])))
   }
 }
 

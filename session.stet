@@ -8,7 +8,7 @@ import ./picker { Picker, Row }
 import ./prompt { Context, Prompt, Reply, was_chosen }
 
 pub type Input =
-  | insert(Text)    // Adds to the end of the text.
+  | insert(Text)    // Adds to the end of the text, or replaces one that's untouched.
   | set_text(Text)  // Replaces it, for an app whose own text field does the editing.
   | backspace       // Deletes the last character, or steps back if there's no text.
   | back            // Steps back to the previous prompt, if there is one.
@@ -34,7 +34,7 @@ pub type Session<Action: Owned + Key + Copy> {
 // Opens the box. The session keeps the context, so it doesn't matter where the focus goes next.
 pub fn Session.open(registry: Registry<Action>, take context: Context<Action>) -> Session<Action> {
   claim identical(result.registry, registry) and identical(result.context, old context)
-  claim result.is_open and result.earlier.is_empty() and result.prompt.picker.is_untouched()
+  claim result.is_open and result.earlier.is_empty() and result.prompt.picker.is_blank()
 
   // No command that a panel offers is left out.
   claim every action, _ in registry.commands {
@@ -79,7 +79,7 @@ pub fn Session.handle(edit self, input: Input) -> Invocation<Action>? {
   }
 
   // A prompt starts blank, and has no text or marks but those that it's given.
-  claim if @earlier.size > (old @earlier).size { @prompt.picker.is_untouched() }
+  claim if @earlier.size > (old @earlier).size { @prompt.picker.is_blank() }
   claim if old @is_open and @earlier.size == (old @earlier).size {
     is_edited_by(input, (old @prompt).picker, @prompt.picker)
   }
@@ -103,7 +103,7 @@ pub fn Session.handle(edit self, input: Input) -> Invocation<Action>? {
 
   @refusal = none
   match input {
-    :insert(text) => @prompt.picker.set_text(@prompt.picker.text + text)
+    :insert(text) => @prompt.picker.insert(text)
     :set_text(text) => @prompt.picker.set_text(text)
     :backspace => if @prompt.picker.text.is_empty() {
       @step_back()
@@ -184,6 +184,7 @@ pub data View {
   trail: List<Text>,      // The chosen command's title, and then its arguments so far.
   parameter: Parameter?,  // What's being asked for, or none while commands are being searched.
   text: Text,
+  is_untouched: Bool,  // Whether the text is a suggestion that typing would replace.
   rows: List<Row>,
   row_count: Size,     // How many match, on all pages.
   highlighted: Size?,  // The highlighted row's index.
@@ -232,6 +233,7 @@ pub fn Session.view(self, page_size: Size) -> View {
     trail: @prompt.trail(),
     parameter: @prompt.parameter(),
     text: picker.text,
+    is_untouched: picker.is_untouched,
     rows: picker.rows(first, page_size),
     row_count: picker.row_count(),
     highlighted,

@@ -4,7 +4,7 @@
 
 import palette {
   Command, Context, Input, Item, Kind, Panel, Parameter, Refusal, Registry, Row, Selection, Session,
-  Value, View,
+  Suggested, Suggestion, Value, View,
 }
 import random
 import unicode
@@ -14,6 +14,7 @@ type Screen {
   command: Size? = none,
   values: List<Value> = [],
   text: Text = "",
+  is_untouched: Bool = false,
   row: Int = 0,
   marked: List<Item> = [],
 }
@@ -185,6 +186,7 @@ fn Model.move_on(edit self, take next: Screen) -> Issued? {
   while @asked(next) is some(parameter) {
     value = selected_value(parameter, @context.selection) else {
       @past.push(replace(edit @screen, next))
+      @suggest(parameter)
       return none
     }
 
@@ -196,8 +198,36 @@ fn Model.move_on(edit self, take next: Screen) -> Issued? {
   Issued { action, panel: (try @handler(action)).id, values: next.values }
 }
 
+// Puts the first valid suggestion, if there is one, on a blank screen.
+fn Model.suggest(edit self, parameter: Parameter) {
+  var values = @context.suggestions
+    .filter(it => it.action == @screen.command and it.parameter == parameter.name)
+    .map(it => it.value)
+  if @registered_value(parameter) is some(value) { values.push(value) }
+
+  for value in values {
+    text = in_words(value)
+    if text != "" and typed_value(parameter.kind, text) == value {
+      @screen = Screen { ..@screen, text, is_untouched: true }
+      return
+    }
+  }
+}
+
+fn Model.registered_value(self, parameter: Parameter) -> Value? {
+  match try parameter.suggestion {
+    :value(value) => value
+    :argument(name) => {
+      earlier = @screen.values[try name.to_int()]  // A parameter's name is its position.
+      if earlier is :left_out { none } else { typed_value(parameter.kind, in_words(earlier)) }
+    }
+  }
+}
+
 fn Model.retype(edit self, take text: Text) {
-  if text != @screen.text { @screen = Screen { ..@screen, text, row: 0 } }
+  if text != @screen.text {
+    @screen = Screen { ..@screen, text, is_untouched: false, row: 0 }
+  }
 }
 
 fn Model.handle(edit self, input: Input) -> Issued? {
@@ -207,6 +237,11 @@ fn Model.handle(edit self, input: Input) -> Issued? {
   lines = @lines()
   last = max(lines.size - 1, 0)
   match input {
+    :insert(text) if @screen.is_untouched and text != "" => @screen = Screen {
+      ..@screen,
+      text,
+      is_untouched: false,
+    }
     :insert(text) => @retype(@screen.text + text)
     :set_text(text) => @retype(text)
     :backspace if @screen.text != "" =>
@@ -279,6 +314,7 @@ fn Model.view(self, page_size: Size) -> View {
     trail: @trail(),
     parameter: @asked(@screen),
     text: @screen.text,
+    is_untouched: @screen.is_untouched,
     rows,
     row_count: lines.size,
     highlighted: if lines.is_empty() { none } else { @screen.row },
@@ -297,8 +333,8 @@ fn complain_of_a(text: Str) -> Text? {
   if text == "a" { "Not a" } else { none }
 }
 
-fn random_command(edit rng: random.Rng, action: Int) -> Command<Int> {
-  kinds: List<Kind> = [
+fn kinds() -> List<Kind> {
+  [
     :text,
     :checked_text(complain_of_a),
     :integer(1, 7),
@@ -310,14 +346,38 @@ fn random_command(edit rng: random.Rng, action: Int) -> Command<Int> {
     :items("file"),
     :items("user"),
   ]
+}
 
-  count = rng.below(4)
-  parameters = List.filled_by(count, at => Parameter {
+// It's usually of the kind's own type, and may or may not be valid.
+fn random_value(edit rng: random.Rng, kind: Kind) -> Value {
+  match if rng.below(8) == 0 { one_of(edit rng, kinds()) } else { kind } {
+    :text | :checked_text(_) => :text(one_of(edit rng, ["", "a", "b", "07"]))
+    :integer(_, _) => :integer(one_of(edit rng, [1, 7, 8]))
+    :number(_, _) => :number(one_of(edit rng, [1.0, 2.5, 7.0]))
+    else => :left_out
+  }
+}
+
+fn random_parameter(edit rng: random.Rng, at: Int) -> Parameter {
+  kind = one_of(edit rng, kinds())
+  suggestion: Suggestion? = match rng.below(3) {
+    0 => :value(random_value(edit rng, kind))
+    1 if at > 0 and is_typed(kind) => :argument("{rng.below(at)}")
+    else => none
+  }
+
+  Parameter {
     name: "{at}",
-    kind: one_of(edit rng, kinds),
+    kind,
     from_selection: rng.below(3) == 0,
     is_optional: rng.below(3) == 0,
-  })
+    suggestion,
+  }
+}
+
+fn random_command(edit rng: random.Rng, action: Int) -> Command<Int> {
+  count = rng.below(4)
+  parameters = List.filled_by(count, at => random_parameter(edit rng, at))
 
   Command {
     action,
@@ -326,7 +386,9 @@ fn random_command(edit rng: random.Rng, action: Int) -> Command<Int> {
   }
 }
 
-fn random_context(edit rng: random.Rng, actions: [Int]) -> Context<Int> {
+fn random_context(edit rng: random.Rng, commands: [Command<Int>]) -> Context<Int> {
+  actions = [0, 1, 2, 3, 4]  // The last isn't registered.
+
   // Some are namesakes, and some are one thing under two names.
   things = [
     Item { kind: "file", id: "1", label: "crab.md", detail: "docs" },
@@ -355,7 +417,15 @@ fn random_context(edit rng: random.Rng, actions: [Int]) -> Context<Int> {
     text: one_of(edit rng, ["", "a", "7", " 7 "]),
   }
 
-  Context { focus_chain, selection, items: some_of(edit rng, things) }
+  var suggestions = List<Suggested<Int>>()
+  for command in commands {
+    for parameter in some_of(edit rng, command.parameters) {
+      value = random_value(edit rng, parameter.kind)
+      suggestions.push(Suggested { action: command.action, parameter: parameter.name, value })
+    }
+  }
+
+  Context { focus_chain, selection, items: some_of(edit rng, things), suggestions }
 }
 
 fn random_input(edit rng: random.Rng) -> Input {
@@ -382,7 +452,7 @@ fn compare_sessions(seed: u64, count: Size) -> (Int, Int) {
       commands.push(command)
     }
 
-    context = random_context(edit rng, [0, 1, 2, 3, 4])
+    context = random_context(edit rng, commands)
     var session = Session.open(registry, context), model = Model { commands, context }
     for _ in 0..50 {
       input = random_input(edit rng)

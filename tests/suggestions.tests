@@ -1,0 +1,94 @@
+// What a prompt opens with, as an app sees it.
+
+import palette { Input, Kind, Parameter, Session, Value }
+import ./office { after, command, issued, notes, press, print, rename }
+
+// Returns the text, and whether it's untouched.
+fn field(session: Session<Text>) -> (Text, Bool) {
+  view = session.view(9)
+  (view.text, view.is_untouched)
+}
+
+test "a name opens as the file's, and Backspace edits it" {
+  session = after(rename(), [:enter], [notes])
+  expect field(session) == ("notes.md", true)
+  expect issued(session, [:backspace, :backspace, :insert("txt"), :enter])
+    == [:item(notes), :text("notes.txt")]
+}
+
+test "going forward again works the suggestion out afresh" {
+  var session = after(rename(), [:enter, :enter, :insert("x")])
+  expect field(session) == ("x", false)
+
+  press(edit session, [:back, :down, :enter])
+  expect field(session) == ("plan.md", true)
+}
+
+test "stepping back shows a text as it was left, untouched or not" {
+  var session = after(print(), [:enter, :insert("1"), :insert("2")])
+  expect field(session) == ("12", false)
+
+  press(edit session, [:enter, :back])
+  expect field(session) == ("12", false)
+  expect field(after(print(), [:enter, :enter, :back])) == ("1", true)
+  expect field(after(print(), [:enter, :insert("1"), :enter, :back])) == ("1", false)
+}
+
+test "a text stays untouched until it's edited" {
+  idle = each(Input.set_text("1"), :insert(""), :up, :down, :highlight(0), :toggle, :skip)
+  expect field(after(print(), [:enter, idle])) == ("1", true)
+  expect field(after(print(), [:enter, idle, :insert("3")])) == ("3", false)
+  expect field(after(print(), [:enter, :set_text("2"), :set_text("1")])) == ("1", false)
+  expect field(after(print(), [:enter, :backspace])) == ("", false)
+}
+
+test "the app's first valid suggestion outranks the registered one" {
+  bad: (Text, Value) = ("Copies", each(Value.integer(100), :text("4"), :number(4.0), :left_out))
+  expect field(after(print(), [:enter], suggested: [bad, ("Other", :integer(4))])) == ("1", true)
+
+  suggested: List<(Text, Value)> = [bad, ("Copies", :integer(4)), ("Copies", :integer(5))]
+  expect field(after(print(), [:enter], suggested: suggested)) == ("4", true)
+}
+
+fn accept_anything(_text: Str) -> Text? { none }
+
+test "an empty suggestion is ignored, even where the empty text is valid" {
+  kind = Kind.checked_text(accept_anything)
+  empty = command("Save", [Parameter { name: "Note", kind, suggestion: :value(:text("")) }])
+  expect field(after(empty, [:enter])) == ("", false)
+
+  done = command("Save", [Parameter { name: "Note", kind, suggestion: :value(:text("done")) }])
+  expect field(after(done, [:enter], suggested: [("Note", :text(""))])) == ("done", true)
+}
+
+// Returns a session at a prompt of this kind, which suggests an optional text that had this reply.
+fn copying(kind: Kind, text: Str, reply: Input) -> Session<Text> {
+  first = Parameter { name: "First", kind: :text, is_optional: true }
+  second = Parameter { name: "Second", kind, suggestion: :argument("First") }
+  after(command("Copy", [first, second]), [:enter, :insert(text), reply])
+}
+
+test "an earlier argument is suggested if it's there, and valid at this prompt" {
+  expect field(copying(:text, "(none)", :enter)) == ("(none)", true)
+  expect field(copying(:text, "(none)", :skip)) == ("", false)
+  expect field(copying(:integer(1, 9), "007", :enter)) == ("7", true)
+  expect field(copying(:integer(1, 9), each("10", "x"), :enter)) == ("", false)
+}
+
+test "a suggested number is issued exactly, unless it couldn't be typed" (drawn: F64) {
+  any_number = Parameter { name: "X", kind: :number(-F64.infinity(), F64.infinity()) }
+  for x in [drawn, -0.0, 0.1 + 0.2, 5e-324, F64.max_value(), F64.infinity(), 0.0 / 0.0] {
+    session = after(command("Move", [any_number]), [:enter], suggested: [("X", :number(x))])
+    if x.is_finite() {
+      expect field(session) == ("{x}", true)
+      expect issued(session, [:enter]) is [:number(given)] and given.bits() == x.bits()
+    } else {
+      expect field(session) == ("", false)
+    }
+  }
+}
+
+test "what the selection settles outranks a suggestion" {
+  suggested: List<(Text, Value)> = [("File", :item(office.plan))]
+  expect after(rename(), [:enter], [notes], suggested).view(9).trail == ["Rename", "notes.md"]
+}
