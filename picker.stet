@@ -110,6 +110,12 @@ internal fn Picker.move_to(edit self, row: Int) {
   if 0 <= row < @matches.size { @highlight = row }
 }
 
+internal fn Picker.set_marks(edit self, take entries: List<Size>) {
+  proved require entries.all_distinct(entry => entry)
+
+  @marked = entries
+}
+
 internal fn Picker.toggle_mark(edit self) {
   claim if @matches.get(@highlight) is some(entry) {
     @marked

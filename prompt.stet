@@ -73,9 +73,14 @@ internal fn Prompt.for_argument(
 
   parameter = draft.pending() else panic("a complete command needs no prompt")
   options = options_for(parameter.kind, context.selection.items, context.items)
-  preset = find_preset(draft, context.suggestions)
+  preset = find_preset(draft, context.suggestions, options)
   var picker = Picker.new(options.map(option => (option.label(), option.detail())))
-  if preset is some(:typed(value)) { picker.suggest_text(value.label()) }
+  match preset {
+    some(:typed(value)) => picker.suggest_text(value.label())
+    some(:highlighted(entry)) => picker.move_to(entry)
+    some(:marked(entries)) => picker.set_marks(entries)
+    none => {}
+  }
 
   Prompt { question: :next_argument(draft, options), preset, picker }
 }

@@ -1,19 +1,20 @@
 // Decides what a prompt opens with.
 
-import ./arguments { Kind, Value }
+import ./arguments { Item, Kind, Value, distinct_items }
 import ./commands { Parameter }
 import ./invocation { Draft }
 
 // A value that the app suggests as the box opens. It outranks the parameter's own suggestion.
 pub data Suggested<Action: Owned + Key + Copy> { action: Action, parameter: Text, value: Value }
 
-// A valid suggestion, in the form that its prompt shows it.
-internal type Preset = typed(Value)
+// A valid suggestion, in the form that its prompt shows it. An entry is a position in the options.
+internal type Preset = typed(Value) | highlighted(Size) | marked(List<Size>)
 
 // Returns the first valid suggestion for the draft's next argument.
 internal fn find_preset<Action: Owned + Key + Copy>(
   draft: Draft<Action>,
   from_app: [Suggested<Action>],
+  options: [Value],
 ) -> Preset? {
   parameter = try draft.pending()
   for suggested in from_app {
@@ -21,10 +22,10 @@ internal fn find_preset<Action: Owned + Key + Copy>(
       continue
     }
 
-    if preset_for(suggested.value, parameter.kind) is some(preset) { return preset }
+    if preset_for(suggested.value, parameter.kind, options) is some(preset) { return preset }
   }
 
-  preset_for(try registered_value(parameter, draft), parameter.kind)
+  preset_for(try registered_value(parameter, draft), parameter.kind, options)
 }
 
 fn registered_value<Action: Owned + Key + Copy>(
@@ -42,10 +43,32 @@ fn registered_value<Action: Owned + Key + Copy>(
 }
 
 // Returns none if the value is empty, or isn't a valid answer.
-fn preset_for(value: Value, kind: Kind) -> Preset? {
-  if kind.is_typed() and kind.admits(value) and value is not :text("") {
-    :typed(value)
-  } else {
-    none
+fn preset_for(value: Value, kind: Kind, options: [Value]) -> Preset? {
+  match value {
+    :text("") | :left_out => none
+    :text(_) | :integer(_) | :number(_) => if kind.admits(value) { :typed(value) } else { none }
+    :yes_no(_) | :choice(_) | :item(_) =>
+      :highlighted(try options.find_where(option => stands_for(value, option)))
+    :items(items) => {
+      :items(wanted) = kind else return none
+      entries = listed_entries(distinct_items(items, wanted), options)
+      if entries.is_empty() { none } else { :marked(entries) }
+    }
   }
+}
+
+// A suggested item may have an old label or detail.
+fn stands_for(value: Value, option: Value) -> Bool {
+  :item(item) = value else return value == option
+  option is :item(listed) and listed.kind == item.kind and listed.id == item.id
+}
+
+// Takes items of the options' kind, and returns the entry of each one that's listed.
+fn listed_entries(items: [Item], options: [Value]) -> List<Size> {
+  var entry_by_id = Map<Text, Size>()
+  for entry, option in options {
+    if option is :items([listed]) { entry_by_id[listed.id] = entry }
+  }
+
+  items.filter_map(item => entry_by_id.get(item.id))
 }

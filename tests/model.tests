@@ -211,8 +211,28 @@ fn Model.suggest(edit self, parameter: Parameter) {
       @screen = Screen { ..@screen, text, is_untouched: true }
       return
     }
+
+    for row, line in @all_lines() {
+      :value(listed) = line.pick else continue
+      if listed == value or (listed is :item(a) and value is :item(b) and is_same_thing(a, b)) {
+        @screen.row = row
+        return
+      }
+    }
+
+    :items(items) = value else continue
+    for item in items {
+      for line in @all_lines() {
+        :one_of_several(listed) = line.pick else continue
+        if is_same_thing(listed, item) { @screen.marked.push_unique(listed) }
+      }
+    }
+
+    if not @screen.marked.is_empty() { return }
   }
 }
+
+fn is_same_thing(a: Item, b: Item) -> Bool { a.kind == b.kind and a.id == b.id }
 
 fn Model.registered_value(self, parameter: Parameter) -> Value? {
   match try parameter.suggestion {
@@ -333,6 +353,24 @@ fn complain_of_a(text: Str) -> Text? {
   if text == "a" { "Not a" } else { none }
 }
 
+// Some are namesakes, and some are one thing under two names.
+fn things() -> List<Item> {
+  [
+    Item { kind: "file", id: "1", label: "crab.md", detail: "docs" },
+    Item { kind: "file", id: "2", label: "Banner" },
+    Item { kind: "file", id: "3", label: "crab.md", detail: "art 1" },
+    Item { kind: "file", id: "4", label: "a/b7" },
+    Item { kind: "file", id: "5", label: "Banner" },
+    Item { kind: "file", id: "1", label: "docs/crab.md" },
+    Item { kind: "file", id: "6", label: "Maßstab" },
+    Item { kind: "file", id: "7", label: "bass" },
+    Item { kind: "file", id: "8", label: "-".repeat(998) + "abs7" },
+    Item { kind: "user", id: "1", label: "Barbara" },
+    Item { kind: "user", id: "2", label: "Abe", detail: "admin" },
+    Item { kind: "user", id: "2", label: "Abe", detail: "away" },
+  ]
+}
+
 fn kinds() -> List<Kind> {
   [
     :text,
@@ -354,7 +392,10 @@ fn random_value(edit rng: random.Rng, kind: Kind) -> Value {
     :text | :checked_text(_) => :text(one_of(edit rng, ["", "a", "b", "07"]))
     :integer(_, _) => :integer(one_of(edit rng, [1, 7, 8]))
     :number(_, _) => :number(one_of(edit rng, [1.0, 2.5, 7.0]))
-    else => :left_out
+    :yes_no => :yes_no(rng.below(2) == 0)
+    :choice(_) => :choice(one_of(edit rng, ["Crab", "a", "Baß", "Bass"]))
+    :item(_) => :item(one_of(edit rng, things()))
+    :items(_) => :items(some_of(edit rng, things()).first_items(4))
   }
 }
 
@@ -389,22 +430,6 @@ fn random_command(edit rng: random.Rng, action: Int) -> Command<Int> {
 fn random_context(edit rng: random.Rng, commands: [Command<Int>]) -> Context<Int> {
   actions = [0, 1, 2, 3, 4]  // The last isn't registered.
 
-  // Some are namesakes, and some are one thing under two names.
-  things = [
-    Item { kind: "file", id: "1", label: "crab.md", detail: "docs" },
-    Item { kind: "file", id: "2", label: "Banner" },
-    Item { kind: "file", id: "3", label: "crab.md", detail: "art 1" },
-    Item { kind: "file", id: "4", label: "a/b7" },
-    Item { kind: "file", id: "5", label: "Banner" },
-    Item { kind: "file", id: "1", label: "docs/crab.md" },
-    Item { kind: "file", id: "6", label: "Maßstab" },
-    Item { kind: "file", id: "7", label: "bass" },
-    Item { kind: "file", id: "8", label: "-".repeat(998) + "abs7" },
-    Item { kind: "user", id: "1", label: "Barbara" },
-    Item { kind: "user", id: "2", label: "Abe", detail: "admin" },
-    Item { kind: "user", id: "2", label: "Abe", detail: "away" },
-  ]
-
   depth = rng.below(5)
   focus_chain = List.filled_by(depth, at => Panel<Int> {
     id: "{at}",
@@ -413,7 +438,7 @@ fn random_context(edit rng: random.Rng, commands: [Command<Int>]) -> Context<Int
   })
 
   selection = Selection {
-    items: some_of(edit rng, things),
+    items: some_of(edit rng, things()),
     text: one_of(edit rng, ["", "a", "7", " 7 "]),
   }
 
@@ -425,7 +450,7 @@ fn random_context(edit rng: random.Rng, commands: [Command<Int>]) -> Context<Int
     }
   }
 
-  Context { focus_chain, selection, items: some_of(edit rng, things), suggestions }
+  Context { focus_chain, selection, items: some_of(edit rng, things()), suggestions }
 }
 
 fn random_input(edit rng: random.Rng) -> Input {

@@ -7,6 +7,7 @@ import palette {
 pub const ann = Item { kind: "user", id: "1", label: "Ann" }
 pub const bo = Item { kind: "user", id: "2", label: "Bo" }
 pub const cy = Item { kind: "user", id: "3", label: "Cy" }
+pub const dee = Item { kind: "user", id: "4", label: "Dee" }  // She isn't listed.
 pub const notes = Item { kind: "file", id: "1", label: "notes.md" }
 pub const plan = Item { kind: "file", id: "2", label: "plan.md" }
 
@@ -17,7 +18,11 @@ pub fn command(title: Str, parameters: [Parameter]) -> Command<Text> {
 pub fn new_ticket() -> Command<Text> {
   command("New ticket", [
     Parameter { name: "Title", kind: :text },
-    Parameter { name: "Priority", kind: :choice(["Urgent", "High", "Normal", "Low"]) },
+    Parameter {
+      name: "Priority",
+      kind: :choice(["Urgent", "High", "Normal", "Low"]),
+      suggestion: :value(:choice("Normal")),
+    },
     Parameter { name: "Assignee", kind: :item("user"), is_optional: true },
     Parameter { name: "Days", kind: :integer(1, 365), is_optional: true },
     Parameter { name: "Watchers", kind: :items("user"), is_optional: true },

@@ -25,7 +25,7 @@ test "an optional prompt still refuses a bad answer, and stepping back shows wha
 
   press(edit session, [:backspace, :enter])
   expect session.view(9).parameter?.name == "Watchers"
-  expect session.view(9).trail == ["New ticket", "Jam", "Urgent", "(none)", "(none)"]
+  expect session.view(9).trail == ["New ticket", "Jam", "Normal", "(none)", "(none)"]
 
   press(edit session, [:back, :back])
   view = session.view(9)

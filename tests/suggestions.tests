@@ -1,7 +1,9 @@
 // What a prompt opens with, as an app sees it.
 
-import palette { Input, Kind, Parameter, Session, Value }
-import ./office { after, command, issued, notes, press, print, rename }
+import palette { Input, Item, Kind, Parameter, Session, Value }
+import ./office {
+  after, ann, bo, command, cy, dee, issued, new_ticket, notes, plan, press, print, rename,
+}
 
 // Returns the text, and whether it's untouched.
 fn field(session: Session<Text>) -> (Text, Bool) {
@@ -89,6 +91,58 @@ test "a suggested number is issued exactly, unless it couldn't be typed" (drawn:
 }
 
 test "what the selection settles outranks a suggestion" {
-  suggested: List<(Text, Value)> = [("File", :item(office.plan))]
+  suggested: List<(Text, Value)> = [("File", :item(plan))]
   expect after(rename(), [:enter], [notes], suggested).view(9).trail == ["Rename", "notes.md"]
+}
+
+// Returns the labels, with a > before the highlighted one and a * before each that's marked.
+fn lines(session: Session<Text>) -> List<Text> {
+  session.view(9).rows.map(row => {
+    "{if row.is_highlighted { ">" } else { "" }}{if row.is_marked { "*" } else { "" }}{row.label}"
+  })
+}
+
+test "a list opens in its usual order, with the suggested row highlighted" {
+  var session = after(new_ticket(), [:enter, :insert("Jam"), :enter])
+  expect lines(session) == ["Urgent", "High", ">Normal", "Low"] and field(session) == ("", false)
+
+  press(edit session, [:up, :enter, :back])
+  expect lines(session) == ["Urgent", ">High", "Normal", "Low"]
+}
+
+const to_assignee: List<Input> = [:enter, :insert("Jam"), :enter, :enter]
+
+test "a suggested item stands for the listed one of its kind and id" {
+  robert = Item { ..bo, label: "Robert", detail: "away" }
+  session = after(new_ticket(), to_assignee, suggested: [("Assignee", :item(robert))])
+  expect lines(session) == ["Ann", ">Bo", "Cy"]
+  expect issued(session, [:enter, :skip, :skip])[2] == :item(bo)
+}
+
+test "an item that isn't listed gives way to the registered suggestion" {
+  user = Parameter { name: "User", kind: :item("user"), suggestion: :value(:item(cy)) }
+  bad: (Text, Value) = ("User", each(Value.item(dee), :item(plan), :items([bo]), :text("Bo")))
+  expect lines(after(command("Greet", [user]), [:enter], suggested: [bad])) == ["Ann", "Bo", ">Cy"]
+}
+
+test "several items open marked, in the order suggested, without strangers or repeats" {
+  watchers = Value.items([Item { ..cy, label: "Cyril" }, dee, plan, ann, cy])
+  suggested: List<(Text, Value)> = [("Assignee", :item(dee)), ("Watchers", watchers)]
+  session = after(new_ticket(), to_assignee + [Input.skip, :skip], suggested: suggested)
+  expect lines(session) == [">*Ann", "Bo", "*Cy"]
+  expect issued(session, [:enter])[4] == :items([cy, ann])
+  expect issued(session, [:toggle, :enter])[4] == :items([cy])
+  expect issued(session, [:skip])[4] == :left_out
+}
+
+test "several items of which none is listed give way to the registered suggestion" {
+  users = Parameter { name: "Users", kind: :items("user"), suggestion: :value(:items([bo])) }
+  bad: (Text, Value) = ("Users", each(Value.items([]), :items([dee, notes]), :item(cy)))
+  expect lines(after(command("Tell", [users]), [:enter], suggested: [bad])) == [">Ann", "*Bo", "Cy"]
+}
+
+test "stepping back doesn't mark again what was unmarked" {
+  users = Parameter { name: "Users", kind: :items("user"), suggestion: :value(:items([ann, bo])) }
+  tell = command("Tell", [users, Parameter { name: "Note", kind: :text }])
+  expect lines(after(tell, [:enter, :toggle, :up, :enter, :back])) == ["Ann", "*Bo", ">Cy"]
 }
