@@ -135,6 +135,11 @@ internal fn Prompt.trail(self) -> List<Text> {
 // The two ways to move on from a prompt.
 internal type Reply = answer | skip
 
+// Returns how Finish gets past this prompt, or none if it has to stop here.
+internal fn Prompt.default_reply(self) -> Reply? {
+  if @preset is not none { :answer } else if @is_optional() { :skip } else { none }
+}
+
 internal fn Prompt.reply(self, reply: Reply) -> Draft<Action> fails Refusal {
   match reply {
     :answer => @answer()

@@ -17,7 +17,8 @@ pub type Input =
   | highlight(Int)  // Goes to the row with this index, if there is one.
   | toggle          // Marks or unmarks the highlighted row, in a prompt for several items.
   | enter
-  | skip  // Leaves an optional argument out, whatever is typed or marked.
+  | skip    // Leaves an optional argument out, whatever is typed or marked.
+  | finish  // Acts as Enter, and then passes each prompt that has a suggestion or is optional.
   | escape
 
 pub type Session<Action: Owned + Key + Copy> {
@@ -117,6 +118,7 @@ pub fn Session.handle(edit self, input: Input) -> Invocation<Action>? {
     :toggle => if @prompt.takes_several() { @prompt.picker.toggle_mark() }
     :enter => return @step_forward(:answer)
     :skip => return @step_forward(:skip)
+    :finish => return @finish()
     :escape => @is_open = false
   }
 
@@ -151,7 +153,7 @@ spec fn is_edited_by(input: Input, before: Picker, after: Picker) -> Bool {
       before.matches.get(before.highlight) == entry
         or after.marked.has(entry) == before.marked.has(entry)
     }
-    :back | :enter | :skip | :escape => identical(after, before)
+    :back | :enter | :skip | :finish | :escape => identical(after, before)
   }
 }
 
@@ -170,6 +172,15 @@ fn Session.step_forward(edit self, reply: Reply) -> Invocation<Action>? {
   next = Prompt.for_argument(draft, @context)
   @earlier.push(replace(edit @prompt, next))
   none
+}
+
+fn Session.finish(edit self) -> Invocation<Action>? {
+  var issued = @step_forward(:answer)
+  while @is_open and @refusal is none and @prompt.default_reply() is some(reply) {
+    issued = @step_forward(reply)
+  }
+
+  issued
 }
 
 fn Session.step_back(edit self) {

@@ -15,6 +15,7 @@ type Screen {
   values: List<Value> = [],
   text: Text = "",
   is_untouched: Bool = false,
+  has_suggestion: Bool = false,
   row: Int = 0,
   marked: List<Item> = [],
 }
@@ -182,11 +183,24 @@ fn Model.skip(edit self) -> Issued? {
   @move_on(Screen { command: @screen.command, values: @screen.values + [Value.left_out] })
 }
 
+// Once Enter is accepted, nothing that follows may be refused.
+fn Model.finish(edit self) -> Issued? {
+  var issued = @enter()
+  if @refusal is not none { return none }
+
+  while @is_open and (@screen.has_suggestion or @asked(@screen)?.is_optional == true) {
+    issued = if @screen.has_suggestion { @enter() } else { @skip() }
+    expect @refusal is none
+  }
+
+  issued
+}
+
 fn Model.move_on(edit self, take next: Screen) -> Issued? {
   while @asked(next) is some(parameter) {
     value = selected_value(parameter, @context.selection) else {
       @past.push(replace(edit @screen, next))
-      @suggest(parameter)
+      @screen.has_suggestion = @suggest(parameter)
       return none
     }
 
@@ -198,8 +212,8 @@ fn Model.move_on(edit self, take next: Screen) -> Issued? {
   Issued { action, panel: (try @handler(action)).id, values: next.values }
 }
 
-// Puts the first valid suggestion, if there is one, on a blank screen.
-fn Model.suggest(edit self, parameter: Parameter) {
+// Puts the first valid suggestion on a blank screen, and returns whether there is one.
+fn Model.suggest(edit self, parameter: Parameter) -> Bool {
   var values = @context.suggestions
     .filter(it => it.action == @screen.command and it.parameter == parameter.name)
     .map(it => it.value)
@@ -209,14 +223,14 @@ fn Model.suggest(edit self, parameter: Parameter) {
     text = in_words(value)
     if text != "" and typed_value(parameter.kind, text) == value {
       @screen = Screen { ..@screen, text, is_untouched: true }
-      return
+      return true
     }
 
     for row, line in @all_lines() {
       :value(listed) = line.pick else continue
       if listed == value or (listed is :item(a) and value is :item(b) and is_same_thing(a, b)) {
         @screen.row = row
-        return
+        return true
       }
     }
 
@@ -228,8 +242,10 @@ fn Model.suggest(edit self, parameter: Parameter) {
       }
     }
 
-    if not @screen.marked.is_empty() { return }
+    if not @screen.marked.is_empty() { return true }
   }
+
+  false
 }
 
 fn is_same_thing(a: Item, b: Item) -> Bool { a.kind == b.kind and a.id == b.id }
@@ -279,6 +295,7 @@ fn Model.handle(edit self, input: Input) -> Issued? {
     }
     :enter => return @enter()
     :skip => return @skip()
+    :finish => return @finish()
     :escape => @is_open = false
   }
 
@@ -455,20 +472,28 @@ fn random_context(edit rng: random.Rng, commands: [Command<Int>]) -> Context<Int
 
 fn random_input(edit rng: random.Rng) -> Input {
   text = one_of(edit rng, ["", "a", "b", "A", "B", "aB", " ", "b a b", "1", "7", "2.5", "s", "ß"])
-  match rng.below(106) {
+  match rng.below(112) {
     0 => :escape
     1..=30 => :enter
     31..=50 => :set_text(text)
     51..=55 => :insert(text)
     56..=60 => :highlight(rng.below(5) - 1)
     61..=66 => :skip
+    67..=72 => :finish
     else => one_of(edit rng, [Input.backspace, :back, :up, :down, :toggle, :toggle])
   }
 }
 
-// Returns how many invocations had three arguments, and how many picks were of a reordered row.
-fn compare_sessions(seed: u64, count: Size) -> (Int, Int) {
-  var rng = random.new(seed), long_invocations = 0, reordered_picks = 0
+// How often the sessions got to the cases that random keys might miss.
+type Reached {
+  long_invocations: Int = 0,  // Those with three arguments.
+  reordered_picks: Int = 0,
+  suggested_marks: Int = 0,
+  passing_finishes: Int = 0,  // Those that passed a prompt.
+}
+
+fn compare_sessions(seed: u64, count: Size) -> Reached {
+  var rng = random.new(seed), reached = Reached {}
   for _ in 0..count {
     var registry = Registry<Int>.new(), commands = List<Command<Int>>()
     while commands.size < 4 {
@@ -481,8 +506,9 @@ fn compare_sessions(seed: u64, count: Size) -> (Int, Int) {
     var session = Session.open(registry, context), model = Model { commands, context }
     for _ in 0..50 {
       input = random_input(edit rng)
-      if input is :enter and model.is_open and model.is_reordered() { reordered_picks += 1 }
+      if input is :enter and model.is_open and model.is_reordered() { reached.reordered_picks += 1 }
 
+      depth = session.depth()
       issued = session.handle(input)
         .map(it => Issued { action: it.action, panel: it.panel, values: it.values })
       expect issued == model.handle(input)
@@ -490,19 +516,22 @@ fn compare_sessions(seed: u64, count: Size) -> (Int, Int) {
 
       page_size = one_of(edit rng, [0, 1, 2, 3, 99, 99])
       expect session.view(page_size) == model.view(page_size)
-      if issued?.values.size == 3 { long_invocations += 1 }
+      if issued?.values.size == 3 { reached.long_invocations += 1 }
+      if session.depth() > depth and model.screen.marked.size > 0 { reached.suggested_marks += 1 }
+      if session.depth() > depth + 1 { reached.passing_finishes += 1 }
     }
   }
 
-  (long_invocations, reordered_picks)
+  reached
 }
 
 test "a session shows and issues what the model does" {
-  (long_invocations, reordered_picks) = compare_sessions(1, 3000)
+  reached = compare_sessions(1, 3000)
 
   // The comparison would show little if random keys seldom got through the prompts, or seldom
   // picked a row that a search had moved.
-  expect long_invocations >= 100 and reordered_picks >= 100
+  expect reached.long_invocations >= 100 and reached.reordered_picks >= 100
+  expect reached.suggested_marks >= 100 and reached.passing_finishes >= 100
 }
 
 // This one gets new sessions from `stet test --for`.
