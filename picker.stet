@@ -32,9 +32,11 @@ internal type Picker {
   // Whether the text is a suggestion that typing replaces.
   pub readonly is_untouched: Bool = false,
   pub readonly marked: List<Size> = [],  // Entries, in the order they were marked.
+  marked_set: Set<Size> = Set(),         // The same, so that drawing a row needn't search them.
 }
   claim @matches.is_empty() or @highlight < @matches.size
   claim @marked.all_distinct(entry => entry)
+  claim every entry: Size { @marked_set.has(entry) == @marked.has(entry) }
 
 // Lists a label and a detail for each entry.
 internal fn Picker.new(take entries: List<(Text, Text)>) -> Picker {
@@ -113,6 +115,7 @@ internal fn Picker.move_to(edit self, row: Int) {
 internal fn Picker.set_marks(edit self, take entries: List<Size>) {
   proved require entries.all_distinct(entry => entry)
 
+  @marked_set = Set.of(entries)
   @marked = entries
 }
 
@@ -127,7 +130,13 @@ internal fn Picker.toggle_mark(edit self) {
   }
 
   entry = @highlighted_entry() else return
-  if @marked.find(entry) is some(at) { _ = @marked.remove(at) } else { @marked.push(entry) }
+  if @marked.find(entry) is some(at) {
+    _ = @marked.remove(at)
+    _ = @marked_set.swap_remove(entry)
+  } else {
+    @marked.push(entry)
+    @marked_set.add(entry)
+  }
 }
 
 // Whether the row shows the entry that's at its index.
@@ -156,7 +165,7 @@ internal fn Picker.rows(self, first: Size, count: Size) -> List<Row> {
       detail: @details[entry],
       matched: original_offsets(@labels[entry], query.match_offsets(@searched[entry])),
       is_highlighted: index == @highlight,
-      is_marked: @marked.has(entry),
+      is_marked: @marked_set.has(entry),
     })
   }
 

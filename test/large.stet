@@ -1,6 +1,8 @@
 // Runs a session in a very large app, and prints how long each step takes. It fails if one hangs.
 
-import palette { Command, Context, Input, Item, Panel, Parameter, Registry, Selection, Session }
+import palette {
+  Command, Context, Input, Item, Panel, Parameter, Registry, Selection, Session, Suggested,
+}
 
 const command_count = 10_000
 const panel_count = 50
@@ -136,6 +138,27 @@ fn search_at_the_limit(registry: Registry<Int>) {
   }
 }
 
+// Every file is suggested, twice over and in reverse, beside as many that aren't listed.
+fn suggest_every_file(registry: Registry<Int>, context: Context<Int>) {
+  files = context.items.reversed()
+  strangers = files.map(file => Item { ..file, id: "gone {file.id}" })
+  suggestions: List<Suggested<Int>> = [
+    Suggested { action: 0, parameter: "Files", value: :items(files + strangers + files) },
+  ]
+
+  var session = Session.open(registry, Context { ..context, suggestions })
+  send(edit session, "finish past every file", :finish)
+  send(edit session, "step back to the marks", :back)
+  timed("draw every marked row", () => {
+    if not session.rows(0, file_count).all(row => row.is_marked) { panic("a mark is missing") }
+  })
+
+  send(edit session, "unmark the first file", :toggle)
+  send(edit session, "accept the rest", :enter)
+  send(edit session, "type a note on those", :insert("done"))
+  expect_issued(edit session, 0, "0", files[..file_count - 1])
+}
+
 // Opening stays quick however the offers are spread over the panels, and if none is registered.
 fn open_with_many_commands() {
   count = 150_000
@@ -185,6 +208,7 @@ fn main() {
   send(edit session, "type a note on them", :insert("done"))
   expect_issued(edit session, 0, "0", context.items)
 
+  suggest_every_file(registry, context)
   paste_into_search(registry, "src")
   paste_into_search(registry, "папка")
   search_for_long_labels(registry)
