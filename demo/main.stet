@@ -21,6 +21,8 @@ fn input_for(event: tui.Event) -> Input? {
     :key(:down, _) => :down
     :key(:tab, _) => :toggle
     :key(:enter, _) => :enter
+    :key(:char('n'), :ctrl) => :skip
+    :key(:char('f'), :ctrl) => :finish
     :key(:escape, _) => :escape
     else => none
   }
@@ -66,10 +68,21 @@ fn draw_editor(state: Editor) {
 fn draw_box(view: View) {
   title = if view.trail.is_empty() { "Commands" } else { view.trail.join(" › ") }
   ui.panel(title, () => {
-    ui.label("{view.parameter?.name else "Search"}: {view.text}▏")
+    ui.styled_text(
+      [
+        Run { text: "{view.parameter?.name else "Search"}: " },
+        Run { text: view.text, style: Style { reverse: view.is_untouched } },
+        Run { text: "▏" },
+      ],
+      wraps: false,
+    )
+
     for row in view.rows { ui.styled_text(runs_of(row), wraps: false) }
     if view.refusal is some(refusal) { ui.label("{refusal}", Style { bold: true }) }
   })
+
+  skip = if view.parameter?.is_optional == true { "  Ctrl-N leave out" } else { "" }
+  ui.label("Ctrl-F finish{skip}", Style { dim: true })
 }
 
 fn runs_of(row: Row) -> List<Run> {

@@ -1,4 +1,6 @@
 const ctrl_p = "\u{10}"
+const ctrl_n = "\u{e}"
+const ctrl_f = "\u{6}"
 const backspace = "\u{7f}"
 
 fn screen_after(keys: Str) -> Text {
@@ -25,4 +27,24 @@ test "Tab marks files to delete" {
 test "a bad line number is explained, and Backspace returns to the search" {
   expect screen_after("{ctrl_p}go\r0\r").contains("Type a whole number from 1 to 500")
   expect screen_after("{ctrl_p}go\r0\r{backspace}{backspace}") == screen_after("{ctrl_p}go")
+}
+
+test "a new name starts as the old one" {
+  expect screen_after("\t{ctrl_p}ren\r").contains("New name: notes.md▏")
+  expect screen_after("\t{ctrl_p}ren\r{backspace}{backspace}txt\r")
+    .contains("renamed notes.md to notes.txt")
+}
+
+test "the current line is suggested" {
+  expect screen_after("{ctrl_p}go\r42\r{ctrl_p}go\r").contains("Line: 42▏")
+}
+
+test "Ctrl-F finishes a command, and Ctrl-N leaves an argument out" {
+  expect screen_after("{ctrl_p}print{ctrl_f}").contains("printed 1 copy on A4, with no footer")
+  expect screen_after("{ctrl_p}print\r{ctrl_n}").contains("This can't be left out")
+
+  at_footer = "{ctrl_p}print\r3\r\rDraft"
+  expect screen_after(at_footer).contains("Ctrl-N leave out")
+  expect screen_after("{at_footer}\r").contains("printed 3 copies on A4, with Draft")
+  expect screen_after("{at_footer}{ctrl_n}").contains("printed 3 copies on A4, with no footer")
 }
