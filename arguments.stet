@@ -21,6 +21,10 @@ pub spec fn first_of_each(items: [Item], kind: Str) -> [Item] {
     item.kind != kind or any kept in result { kept.id == item.id }
   }
 
+  claim result.size <= items.size
+  claim (result.size == items.size)
+    == (has_no_repeats(items) and every item in items { item.kind == kind })
+
   last = items.last() else return []
   before = first_of_each(items[..items.size - 1], kind)
   is_new = last.kind == kind and every kept in before { kept.id != last.id }

@@ -57,12 +57,11 @@ internal fn Picker.new(take entries: List<(Text, Text)>) -> Picker {
 
 // Whether nothing is typed or marked, and every entry has a row, with the first one highlighted.
 internal spec fn Picker.is_blank(self) -> Bool {
-  @text == ""
-    and not @is_untouched
-    and @marked.size == 0
-    and @highlight == 0
-    and @matches.size == @labels.size
-    and every row, entry in @matches { entry == row }
+  @text == "" and not @is_untouched and @marked.size == 0 and @highlight == 0 and @is_unfiltered()
+}
+
+internal spec fn Picker.is_unfiltered(self) -> Bool {
+  @matches.size == @labels.size and every row, entry in @matches { entry == row }
 }
 
 internal fn Picker.row_count(self) -> Size { @matches.size }
@@ -84,7 +83,7 @@ internal fn Picker.set_text(edit self, text: Str) {
 }
 
 internal fn Picker.suggest_text(edit self, text: Str) {
-  @set_text(text)
+  @text = text  // A typed prompt has no rows to search.
   @is_untouched = true
 }
 

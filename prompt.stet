@@ -8,7 +8,7 @@ import ./focus { Panel, find_handlers, goes_to, is_nearest_willing }
 import ./invocation { Draft }
 import ./picker { Picker }
 import ./selection { Selection }
-import ./suggestions { Preset, Suggested, find_preset }
+import ./suggestions { Preset, Suggested, find_preset, is_preset_for, lists_each_once }
 
 // How things stood in the app when the box opened.
 pub data Context<Action: Owned + Key + Copy> {
@@ -34,6 +34,14 @@ internal type Prompt<Action: Owned + Key + Copy> {
   }
 
   claim if @question is :next_argument(_, options) { lists_each_once(options) }
+
+  // So is a suggested text.
+  claim if @preset is some(:typed(value)) {
+    @question is :next_argument(draft, _)
+      and draft.pending() is some(parameter)
+      and parameter.kind.is_typed()
+      and fits(value, parameter.kind)
+  }
 
 // Lists the commands that some panel would handle.
 internal fn Prompt.for_command(
@@ -68,8 +76,9 @@ internal fn Prompt.for_argument(
   take draft: Draft<Action>,
   context: Context<Action>,
 ) -> Prompt<Action> {
-  claim result.is_labeled(context.focus_chain) and result.picker.is_blank()
+  claim result.is_labeled(context.focus_chain) and result.is_as_opened(context)
   claim result.lists_every_option(context)
+  claim if result.preset is not none { result.is_ready() }
 
   parameter = draft.pending() else panic("a complete command needs no prompt")
   options = options_for(parameter.kind, context.selection.items, context.items)
@@ -163,6 +172,7 @@ fn Prompt.answer(self) -> Draft<Action> fails Refusal {
 
   // No valid answer is refused.
   claim fails == not @has_answer()
+  claim if @is_ready() { succeeds }
 
   match @question {
     :which_command(drafts) => drafts[picked_entry(@picker)]

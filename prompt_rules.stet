@@ -14,6 +14,26 @@ internal spec fn Prompt.is_valid(
     and @lists_every_option(context)
     and @is_labeled(context.focus_chain)
     and @follows(earlier, context.selection)
+    and if @picker.is_untouched { @shows_suggested_text() } else { true }
+}
+
+spec fn Prompt.shows_suggested_text(self) -> Bool {
+  @preset is some(:typed(value)) and @picker.text == value.label()
+}
+
+// Whether it has every row, in order, and no text, highlight or marks but the winning suggestion's.
+internal spec fn Prompt.is_as_opened(self, context: Context<Action>) -> Bool {
+  @question is :next_argument(draft, options)
+    and is_preset_for(@preset, draft, context.suggestions, options)
+    and @picker.is_unfiltered()
+    and @picker.is_untouched == (@preset is some(:typed(_)))
+    and (if @picker.is_untouched { @shows_suggested_text() } else { @picker.text == "" })
+    and @picker.highlight == (if @preset is some(:highlighted(entry)) { entry } else { 0 })
+    and if @preset is some(:marked(entries)) {
+      @picker.marked == entries
+    } else {
+      @picker.marked.size == 0
+    }
 }
 
 // Whether each command that this prompt can lead to is as registered, and is going to its handler.
@@ -68,15 +88,6 @@ spec fn are_the_options(options: [Value], kind: Kind, items: [Item]) -> Bool {
   }
 }
 
-// Whether no two rows that can be marked stand for the same item.
-spec fn lists_each_once(options: [Value]) -> Bool {
-  every at, option in options {
-    every before in 0..at {
-      if option is :items([item]) and options[before] is :items([other]) { item.id != other.id }
-    }
-  }
-}
-
 internal spec fn Prompt.is_labeled(self, chain: [Panel<Action>]) -> Bool {
   every entry, label in @picker.labels {
     @picker.details.get(entry) is some(detail) and @describes(entry, label, detail, chain)
@@ -120,15 +131,18 @@ internal spec fn Prompt.chooses_command(self, action: Action) -> Bool {
     and draft.command.action == action
 }
 
-// Whether this value is what's been typed, marked or highlighted.
+// Whether Enter stands for this value: what's typed, marked or highlighted, or an untouched
+// suggestion.
 internal spec fn Prompt.chooses(self, value: Value) -> Bool {
   :next_argument(draft, options) = @question else return false
   parameter = draft.command.parameters.get(draft.values.size) else return false
   match parameter.kind {
-    :text | :checked_text(_) | :integer(_, _) | :number(_, _) => if parameter.is_optional
-        and @picker.text == "" {
-      value is :left_out
-    } else {
+    :text | :checked_text(_) | :integer(_, _) | :number(_, _) => {
+      if @picker.is_untouched and @preset is some(:typed(suggested)) {
+        return identical(value, suggested)
+      }
+
+      if parameter.is_optional and @picker.text == "" { return value is :left_out }
       reads_as(@picker.text, parameter.kind, value)
     }
     :items(_) if @picker.marked.size > 0 => value is :items(items)
@@ -149,6 +163,16 @@ internal spec fn Prompt.has_answer(self) -> Bool {
     @picker.matches.size > 0
   } else {
     any value: Value { @chooses(value) }
+  }
+}
+
+// Whether it has an untouched text or a row, so that Enter needs nothing typed.
+internal spec fn Prompt.is_ready(self) -> Bool {
+  parameter = @parameter() else return false
+  if parameter.kind.is_typed() {
+    @picker.is_untouched and @shows_suggested_text()
+  } else {
+    @picker.matches.size > 0
   }
 }
 
@@ -183,10 +207,29 @@ spec fn Prompt.position(self) -> Int? {
   if @question is :next_argument(draft, _) { draft.values.size } else { none }
 }
 
-// Whether the parameter that it asks for has the value that it chooses.
+// Whether the parameter that it asks for has the value that it chooses, or could be skipped
+// and is left out. Session.handle says which.
 spec fn Prompt.is_answered_in(self, parameters: [Parameter], values: [Value]) -> Bool {
   @question is :next_argument(draft, _)
     and identical(draft.command.parameters, parameters)
     and values.get(draft.values.size) is some(value)
-    and @chooses(value)
+    and (@chooses(value) or (value is :left_out and @is_optional()))
+}
+
+// Whether these arguments are those that it took as decided, and next the one that this reply
+// gives.
+internal spec fn Prompt.leads_to(self, reply: Reply, values: [Value]) -> Bool {
+  :next_argument(draft, _) = @question else return reply is :answer
+  values.get(draft.values.size) is some(value)
+    and (every at, decided in draft.values { identical(values[at], decided) })
+    and if reply is :skip { value is :left_out and @is_optional() } else { @chooses(value) }
+}
+
+// Whether it got Enter if it has a suggestion, and otherwise Skip.
+internal spec fn Prompt.is_passed_in(self, values: [Value]) -> Bool {
+  if @preset is none { @leads_to(:skip, values) } else { @leads_to(:answer, values) }
+}
+
+internal spec fn Prompt.accepts(self, reply: Reply) -> Bool {
+  if reply is :skip { @is_optional() } else { @has_answer() }
 }

@@ -1,6 +1,6 @@
 // One opening of the box, from the first key to an invocation or Escape.
 
-import ./arguments { Refusal }
+import ./arguments { Refusal, Value }
 import ./commands { Parameter, Registry }
 import ./focus { goes_to }
 import ./invocation { Invocation, is_complete }
@@ -54,33 +54,41 @@ pub fn Session.open(registry: Registry<Action>, take context: Context<Action>) -
 // Takes one input. Returns the invocation if that completed it, which closes the session.
 pub fn Session.handle(edit self, input: Input) -> Invocation<Action>? {
   claim identical(@registry, old @registry) and identical(@context, old @context)
-  claim if result is some(issued) {
-    @registry.commands.get(issued.action) is some(command)
-      and identical(issued.parameters, command.parameters)
-      and is_complete(issued.values, command.parameters)
-      and goes_to(@context.focus_chain, issued.action, issued.panel)
-  }
+  claim if result is some(issued) { @may_issue(issued) }
 
   // What's issued is what was picked, typed or selected.
-  claim if result is some(issued) { (old self).has_chosen(issued) }
+  claim if result is some(issued) { @has_chosen(issued) }
 
-  claim if result is not none { old @is_open and input is :enter }
+  spec goes_forward = old @is_open and input is :enter | :skip | :finish
+  spec reply = if input is :skip { Reply.skip } else { Reply.answer }
+  spec is_accepted = goes_forward and (old @prompt).accepts(reply)
+
+  claim if result is not none { is_accepted }
   claim @is_open == (old @is_open and result is none and input is not :escape)
 
-  // Only Enter leaves a prompt behind, and only stepping back returns to it.
+  // Only going forward leaves a prompt behind, and only stepping back returns to it.
   spec asks_back = input is :back or (input is :backspace and (old @prompt).picker.text.is_empty())
 
   claim if old @is_open and asks_back and (old @earlier).size > 0 {
     identical(@earlier + [@prompt], old @earlier)
-  } else if input is :enter {
-    identical(@earlier, old @earlier + [old @prompt])
-      or (identical(@earlier, old @earlier) and identical(@prompt, old @prompt))
+  } else if is_accepted {
+    @has_moved_on(old self, reply, result)
   } else {
-    identical(@earlier, old @earlier) and identical(@prompt.question, (old @prompt).question)
+    identical(@earlier, old @earlier)
+      and identical(@prompt.question, (old @prompt).question)
+      and identical(@prompt.preset, (old @prompt).preset)
   }
 
-  // A prompt starts blank, and has no text or marks but those that it's given.
-  claim if @earlier.size > (old @earlier).size { @prompt.picker.is_blank() }
+  // Enter and Skip take one step, and Finish goes on until it needs an answer.
+  claim if is_accepted {
+    if input is :finish {
+      result is not none or (@prompt.preset is none and not @prompt.is_optional())
+    } else {
+      @earlier.size == (old @earlier).size + if result is none { 1 } else { 0 }
+    }
+  }
+
+  // A prompt has no text or marks but those that it opens with, and those that it's given.
   claim if old @is_open and @earlier.size == (old @earlier).size {
     is_edited_by(input, (old @prompt).picker, @prompt.picker)
   }
@@ -91,14 +99,8 @@ pub fn Session.handle(edit self, input: Input) -> Invocation<Action>? {
       == (@prompt.parameter()?.kind is some(:items(_)) and @prompt.picker.matches.size > 0)
   }
 
-  // Enter always moves on from a valid answer. Otherwise it's refused, until the next input.
-  claim if old @is_open {
-    if input is :enter and (old @prompt).has_answer() {
-      @refusal is none and (result is not none or @earlier.size > (old @earlier).size)
-    } else {
-      (@refusal is not none) == (input is :enter)
-    }
-  }
+  // A reply that isn't accepted is refused, until the next input.
+  claim if old @is_open { (@refusal is not none) == (goes_forward and not is_accepted) }
 
   if not @is_open { return none }
 
@@ -127,7 +129,9 @@ pub fn Session.handle(edit self, input: Input) -> Invocation<Action>? {
 
 // What an input may change in a prompt that it doesn't leave.
 spec fn is_edited_by(input: Input, before: Picker, after: Picker) -> Bool {
-  same_search = after.text == before.text and after.matches == before.matches
+  same_search = after.text == before.text
+    and after.is_untouched == before.is_untouched
+    and after.matches == before.matches
   same_marks = after.marked == before.marked
   count = before.matches.size
 
@@ -135,11 +139,13 @@ spec fn is_edited_by(input: Input, before: Picker, after: Picker) -> Bool {
   is_retyped = if after.text == before.text {
     identical(after, before)
   } else {
-    same_marks and after.highlight == 0
+    same_marks and after.highlight == 0 and not after.is_untouched
   }
 
   same_rows = same_search and same_marks
   match input {
+    :insert(text) if before.is_untouched and text.size > 0 =>
+      after.text == text and not after.is_untouched and same_marks
     :insert(text) => after.text == before.text + text and is_retyped
     :set_text(text) => after.text == text and is_retyped
     :backspace => after.text.bytes.is_prefix_of(before.text.bytes)
@@ -158,6 +164,15 @@ spec fn is_edited_by(input: Input, before: Picker, after: Picker) -> Bool {
 }
 
 fn Session.step_forward(edit self, reply: Reply) -> Invocation<Action>? {
+  proved require @is_open and @refusal is none
+  claim @has_replied(old self, reply, result)
+  claim if reply is :answer and (old @prompt).is_ready() { @refusal is none }
+  claim if @refusal is none {
+    @earlier.size == (old @earlier).size + if result is none { 1 } else { 0 }
+  }
+
+  claim if @refusal is none and result is none and @prompt.preset is not none { @prompt.is_ready() }
+
   var draft = @prompt.reply(reply) catch refusal {
     @refusal = refusal
     return none
@@ -175,8 +190,19 @@ fn Session.step_forward(edit self, reply: Reply) -> Invocation<Action>? {
 }
 
 fn Session.finish(edit self) -> Invocation<Action>? {
+  proved require @is_open and @refusal is none
+  claim @has_replied(old self, :answer, result)
+  claim if @refusal is none and result is none {
+    @prompt.preset is none and not @prompt.is_optional()
+  }
+
   var issued = @step_forward(:answer)
   while @is_open and @refusal is none and @prompt.default_reply() is some(reply) {
+    invariant @has_replied(old self, :answer, issued)
+    invariant if @refusal is none and issued is none and @prompt.preset is not none {
+      @prompt.is_ready()
+    }
+
     issued = @step_forward(reply)
   }
 
@@ -206,6 +232,7 @@ pub data View {
 pub fn Session.view(self, page_size: Size) -> View {
   claim every row in result.rows { @shows(row) }
   claim result.text == @prompt.picker.text and identical(result.refusal, @refusal)
+  claim result.is_untouched == @prompt.picker.is_untouched
   claim result.row_count == @prompt.picker.matches.size
   claim result.trail == @prompt.trail()
   claim result.highlighted
@@ -264,6 +291,61 @@ pub fn Session.rows(self, first: Size, count: Size) -> List<Row> {
 internal spec fn Session.remembers(self, before: Session<Action>) -> Bool {
   at = before.earlier.size
   at <= @earlier.size and identical((@earlier + [@prompt])[at], before.prompt)
+}
+
+// Whether this is what became of `before` when it was given the reply, whether or not it was
+// refused.
+spec fn Session.has_replied(
+  self,
+  before: Session<Action>,
+  reply: Reply,
+  issued: Invocation<Action>?,
+) -> Bool {
+  identical(@registry, before.registry)
+    and identical(@context, before.context)
+    and @is_open == (issued is none)
+    and (@refusal is none) == before.prompt.accepts(reply)
+    and (if issued is some(it) { @may_issue(it) and @has_chosen(it) } else { true })
+    and if @refusal is none {
+      @has_moved_on(before, reply, issued)
+    } else {
+      issued is none and identical(@earlier, before.earlier) and identical(@prompt, before.prompt)
+    }
+}
+
+// Whether the prompt that `before` showed got this reply and is kept as it was left, and each later
+// one is as it opened. Those that are behind it too were passed as Finish passes them.
+spec fn Session.has_moved_on(
+  self,
+  before: Session<Action>,
+  reply: Reply,
+  issued: Invocation<Action>?,
+) -> Bool {
+  start = before.earlier.size
+  behind = if issued is none { @earlier } else { @earlier + [@prompt] }
+  values = @arguments(issued)
+  start < behind.size
+    and identical(behind[..start], before.earlier)
+    and identical(behind[start], before.prompt)
+    and before.prompt.leads_to(reply, values)
+    and (issued is not none or @prompt.is_as_opened(@context))
+    and every at in start + 1..behind.size {
+      behind[at].is_as_opened(@context) and behind[at].is_passed_in(values)
+    }
+}
+
+// The arguments that were issued, or else those that have been decided.
+spec fn Session.arguments(self, issued: Invocation<Action>?) -> [Value] {
+  if issued is some(it) { return it.values }
+  if @prompt.question is :next_argument(draft, _) { draft.values } else { [] }
+}
+
+// Whether it's a registered command with all its arguments, and goes to the right panel.
+spec fn Session.may_issue(self, issued: Invocation<Action>) -> Bool {
+  @registry.commands.get(issued.action) is some(command)
+    and identical(issued.parameters, command.parameters)
+    and is_complete(issued.values, command.parameters)
+    and goes_to(@context.focus_chain, issued.action, issued.panel)
 }
 
 // Whether this is the command that's highlighted in the first prompt, with the answers in the rest.

@@ -1,6 +1,8 @@
 // Decides what a prompt opens with.
 
-import ./arguments { Item, Kind, Value, distinct_items }
+part suggestion_rules
+
+import ./arguments { Item, Kind, Value, distinct_items, fits, has_no_repeats, reads_as }
 import ./commands { Parameter }
 import ./invocation { Draft }
 
@@ -16,6 +18,9 @@ internal fn find_preset<Action: Owned + Key + Copy>(
   from_app: [Suggested<Action>],
   options: [Value],
 ) -> Preset? {
+  proved require draft.pending() is some(asked) and are_rows_for(options, asked.kind)
+  claim is_preset_for(result, draft, from_app, options)
+
   parameter = try draft.pending()
   for suggested in from_app {
     if suggested.action != draft.command.action or suggested.parameter != parameter.name {
@@ -32,6 +37,12 @@ fn registered_value<Action: Owned + Key + Copy>(
   parameter: Parameter,
   draft: Draft<Action>,
 ) -> Value? {
+  claim if result is some(value) {
+    is_registered(value, parameter, draft)
+  } else {
+    every value: Value { not is_registered(value, parameter, draft) }
+  }
+
   match try parameter.suggestion {
     :value(value) => value
     :argument(name) => {
@@ -44,6 +55,10 @@ fn registered_value<Action: Owned + Key + Copy>(
 
 // Returns none if the value is empty, or isn't a valid answer.
 fn preset_for(value: Value, kind: Kind, options: [Value]) -> Preset? {
+  proved require are_rows_for(options, kind)
+  claim (result is not none) == is_usable(value, kind, options)
+  claim if result is some(preset) { preset.shows(value, options) }
+
   match value {
     :text("") | :left_out => none
     :text(_) | :integer(_) | :number(_) => if kind.admits(value) { :typed(value) } else { none }
@@ -65,8 +80,30 @@ fn stands_for(value: Value, option: Value) -> Bool {
 
 // Takes items of the options' kind, and returns the entry of each one that's listed.
 fn listed_entries(items: [Item], options: [Value]) -> List<Size> {
+  proved require has_no_repeats(items)
+  claim result.all_distinct(entry => entry)
+  claim every entry in result {
+    options.get(entry) is some(:items([listed])) and any item in items { item.id == listed.id }
+  }
+
+  claim every option in options {
+    if option is :items([listed]) and any item in items { item.id == listed.id } {
+      any entry in result {
+        options.get(entry) is some(:items([marked])) and marked.id == listed.id
+      }
+    }
+  }
+
   var entry_by_id = Map<Text, Size>()
   for entry, option in options {
+    invariant every id, at in entry_by_id {
+      options.get(at) is some(:items([listed])) and listed.id == id
+    }
+
+    invariant every at in 0..entry {
+      if options[at] is :items([listed]) { entry_by_id.has(listed.id) }
+    }
+
     if option is :items([listed]) { entry_by_id[listed.id] = entry }
   }
 
