@@ -138,6 +138,15 @@ pub spec fn fits(value: Value, kind: Kind) -> Bool {
   }
 }
 
+// Whether each item that the value holds is one of these, with the same label and detail.
+pub spec fn is_drawn_from(value: Value, listed: [Item]) -> Bool {
+  match value {
+    :item(item) => listed.has(item)
+    :items(items) => every item in items { listed.has(item) }
+    :text(_) | :integer(_) | :number(_) | :yes_no(_) | :choice(_) | :left_out => true
+  }
+}
+
 // Whether a prompt of this kind could be answered with the value. An infinite number can't be
 // typed.
 internal fn Kind.admits(self, value: Value) -> Bool {

@@ -36,6 +36,9 @@ pub fn Invocation.get(self, name: Str) -> read Value? {
 pub fn Invocation.is_left_out(self, name: Str) -> Bool {
   require @get(name) is not none
   claim result == (@get(name) is some(:left_out))
+  claim if result {
+    any parameter in @parameters { parameter.name == name and parameter.is_optional }
+  }
 
   @get(name) is some(:left_out)
 }

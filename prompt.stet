@@ -2,7 +2,9 @@
 
 part prompt_rules
 
-import ./arguments { Item, Kind, Refusal, Value, distinct_items, first_of_each, fits, reads_as }
+import ./arguments {
+  Item, Kind, Refusal, Value, distinct_items, first_of_each, fits, is_drawn_from, reads_as,
+}
 import ./commands { Parameter, Registry }
 import ./focus { Panel, find_handlers, goes_to, is_nearest_willing }
 import ./invocation { Draft }
@@ -97,6 +99,7 @@ internal fn Prompt.for_argument(
 fn options_for(kind: Kind, selected: [Item], others: [Item]) -> List<Value> {
   claim every option in result { fits(option, kind) }
   claim every option in result { option is :yes_no(_) | :choice(_) | :item(_) | :items([_]) }
+  claim every option in result { is_drawn_from(option, selected + others) }
   claim lists_each_once(result) and are_the_options(result, kind, selected + others)
 
   match kind {

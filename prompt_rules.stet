@@ -12,6 +12,7 @@ internal spec fn Prompt.is_valid(
   @comes_from(registry, context.focus_chain)
     and @is_needed(context.selection)
     and @lists_every_option(context)
+    and @has_only_items_of(context)
     and @is_labeled(context.focus_chain)
     and @follows(earlier, context.selection)
     and if @picker.is_untouched { @shows_suggested_text() } else { true }
@@ -73,6 +74,14 @@ internal spec fn Prompt.lists_every_option(self, context: Context<Action>) -> Bo
   @picker.labels.size == options.size
     and draft.pending() is some(parameter)
     and are_the_options(options, parameter.kind, context.selection.items + context.items)
+}
+
+// Whether the app listed or selected each item that it offers or takes as decided.
+spec fn Prompt.has_only_items_of(self, context: Context<Action>) -> Bool {
+  :next_argument(draft, options) = @question else return true
+  listed = context.selection.items + context.items
+  (every option in options { is_drawn_from(option, listed) })
+    and every value in draft.values { is_drawn_from(value, listed) }
 }
 
 spec fn are_the_options(options: [Value], kind: Kind, items: [Item]) -> Bool {

@@ -1,5 +1,6 @@
 // The package's rules, stated for whole sessions. This file is only here for its proofs.
 
+import ./arguments { is_drawn_from }
 import ./commands { Registry }
 import ./focus { goes_to }
 import ./invocation { Invocation, is_complete }
@@ -16,6 +17,15 @@ pub fn issued_by(
   claim every issued in result {
     registry.commands.get(issued.action) is some(command)
       and is_complete(issued.values, command.parameters)
+  }
+
+  // Whatever is suggested or skipped, the app gets each argument that it requires, and no item that
+  // it didn't list.
+  claim every issued in result {
+    every at, value in issued.values {
+      (value is not :left_out or issued.parameters[at].is_optional)
+        and is_drawn_from(value, context.selection.items + context.items)
+    }
   }
 
   // It goes to the panel that had focus when the box opened, or its nearest willing ancestor.
@@ -73,16 +83,25 @@ pub fn press_enter(edit session: Session<Int>, page_size: Size) -> Step {
   Step { before, issued, after: session.view(page_size) }
 }
 
-// Presses Enter, and then takes any inputs, however much further they lead, until they have stepped
-// back to where they began. Returns what's then shown, or none if they never get back.
-pub fn view_on_return(edit session: Session<Int>, inputs: [Input], page_size: Size) -> View? {
-  // The text, the rows, the highlight and the marks are all just as they were.
+// Presses Enter, Skip or Finish, and then takes any inputs, however much further they lead, until
+// they have stepped back to where they began. Returns what's then shown, or none if they never get
+// back.
+pub fn view_on_return(
+  edit session: Session<Int>,
+  forward: Input,
+  inputs: [Input],
+  page_size: Size,
+) -> View? {
+  require forward is :enter | :skip | :finish
+
+  // The text, whether it's untouched, the rows, the highlight and the marks are all just as they
+  // were.
   claim if result is some(view) {
     identical(view, View { ..(old session).view(page_size), refusal: view.refusal })
   }
 
   depth = session.depth()
-  _ = session.handle(:enter)
+  _ = session.handle(forward)
   for input in inputs {
     invariant session.remembers(old session)
 

@@ -1,6 +1,6 @@
 // One opening of the box, from the first key to an invocation or Escape.
 
-import ./arguments { Refusal, Value }
+import ./arguments { Refusal, Value, is_drawn_from }
 import ./commands { Parameter, Registry }
 import ./focus { goes_to }
 import ./invocation { Invocation, is_complete }
@@ -340,12 +340,16 @@ spec fn Session.arguments(self, issued: Invocation<Action>?) -> [Value] {
   if @prompt.question is :next_argument(draft, _) { draft.values } else { [] }
 }
 
-// Whether it's a registered command with all its arguments, and goes to the right panel.
+// Whether it's a registered command with all its arguments and no unlisted item, and goes to the
+// right panel.
 spec fn Session.may_issue(self, issued: Invocation<Action>) -> Bool {
   @registry.commands.get(issued.action) is some(command)
     and identical(issued.parameters, command.parameters)
     and is_complete(issued.values, command.parameters)
     and goes_to(@context.focus_chain, issued.action, issued.panel)
+    and every value in issued.values {
+      is_drawn_from(value, @context.selection.items + @context.items)
+    }
 }
 
 // Whether this is the command that's highlighted in the first prompt, with the answers in the rest.
