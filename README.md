@@ -10,7 +10,7 @@ type Action = rename | close
 
 fn main() {
   file = Parameter { name: "File", kind: :item("file"), from_selection: true }
-  name = Parameter { name: "New name", kind: :text }
+  name = Parameter { name: "New name", kind: :text, suggestion: :argument("File") }
 
   var registry = Registry<Action>.new()
   registry.add(Command { action: :rename, title: "Rename file", parameters: [file, name] })
@@ -41,7 +41,7 @@ Close (Editor)
 window: notes.md -> todo.md
 ```
 
-demo/ has the box in a terminal, with real keys and drawing. Build it with `stet build demo/main.stet -o tmp/demo`, run tmp/demo, and press Ctrl-P.
+demo/ has the box in a terminal, with real keys and drawing. Build it with `stet build demo/main.stet -o tmp/demo`, run tmp/demo, and press Ctrl-P. Its Print command has suggestions and an optional argument. Ctrl-F is Finish, and Ctrl-N is Skip.
 
 ## Arguments
 | Kind | The person | Read it with | With `from_selection`, it's settled by |
@@ -55,22 +55,67 @@ demo/ has the box in a terminal, with real keys and drawing. Build it with `stet
 | `:item(kind)` | picks an item | `item(name)` | the only selected item of that kind |
 | `:items(kind)` | marks some items, or picks one | `items(name)` | all selected items of that kind |
 
-An item prompt lists the selected items of its kind, and then those in the Context's `items`. Reading an argument by the wrong name or type panics. If you don't know them, `get(name)` returns an optional `Value`. `Registry.add` fails with `BadCommand` for a repeated action or parameter name, an empty range or choice, or a `from_selection` that can't work, as when two parameters would take the same selection.
+An item prompt lists the selected items of its kind, and then those in the Context's `items`. Reading an argument by the wrong name or type panics. If you don't know them, `get(name)` returns an optional `Value`. `Registry.add` fails with `BadCommand` for a repeated action or parameter name, an empty range or choice, a `from_selection` that can't work, as when two parameters would take the same selection, or a suggestion that can't.
+
+## Suggestions and optional arguments
+```stet
+import local/palette { Command, Context, Panel, Parameter, Registry, Session, Suggested }
+
+type Action = print | close
+
+fn main() {
+  copies = Parameter { name: "Copies", kind: :integer(1, 99), suggestion: :value(:integer(1)) }
+  footer = Parameter { name: "Footer", kind: :text, is_optional: true }
+
+  var registry = Registry<Action>.new()
+  registry.add(Command { action: :print, title: "Print", parameters: [copies, footer] })
+
+  var session = Session.open(registry, Context<Action> {
+    focus_chain: [Panel { id: "window", title: "Window", offers: [:print] }],
+    suggestions: [Suggested { action: :print, parameter: "Copies", value: :integer(4) }],
+  })
+
+  issued = session.handle(:finish) else return
+  text = if issued.is_left_out("Footer") { "no footer" } else { issued.text("Footer") }
+  Console.print("{issued.integer("Copies")} copies, {text}")
+}
+```
+```
+4 copies, no footer
+```
+
+A parameter's `suggestion` is `:value(v)` or, if its answer is typed, `:argument(name)`, which is the trail's text for that earlier argument. A left-out argument suggests nothing. `Registry.add` refuses a value that doesn't fit, a name that isn't an earlier parameter's, and `:argument` on a parameter that's picked.
+
+The Context's `suggestions` outrank the registered ones. A suggestion that's empty, or isn't a valid answer at its prompt, is ignored as if never given. A suggested item stands for the listed one of its kind and id, and of several, unlisted ones and repeats are dropped. A suggestion doesn't skip its prompt, and what the selection settles still wins.
+
+| Prompt | It opens with |
+|-|-|
+| A typed one | the suggestion as its text, written as the trail would show it. The view's `is_untouched` is true, so draw it selected |
+| A list | its usual rows, and the suggested one highlighted |
+| `:items` | the suggested items marked in that order, and the first row highlighted |
+
+Inserting replaces an untouched text, and Backspace deletes just its last character. After either, or being set to something else, it's ordinary text.
+
+An `is_optional` argument is left out by `:skip`, or by Enter at a typed prompt with no text. The trail shows "(none)", and its value is `:left_out`. Ask `is_left_out(name)` first, since reading a left-out argument as a text or any other type panics.
 
 ## Inputs
 `session.handle(input)` returns the invocation once there is one. Hide the box when `session.is_open` is false.
 
 | Input | What it does |
 |-|-|
-| `:insert(text)`, `:set_text(text)` | Adds to the text, or replaces it |
+| `:insert(text)`, `:set_text(text)` | Adds to the text, or replaces it. Inserting replaces an untouched text too |
 | `:backspace` | Deletes the last character, or steps back if there's no text |
 | `:back` | Steps back, whatever has been typed |
 | `:up`, `:down`, `:highlight(index)` | Moves the highlight |
 | `:toggle` | Marks or unmarks the highlighted row of an `:items` prompt |
 | `:enter` | Accepts the answer, or else sets the view's `refusal` |
+| `:skip` | Leaves an optional argument out, whatever is typed or marked. Elsewhere it's refused |
+| `:finish` | Acts as Enter, and then accepts each later prompt's suggestion, or else leaves it out if it's optional. It stops at the first with neither, or issues the command |
 | `:escape` | Closes the session |
 
-If your own text field does the editing, send `:set_text` when it changes, and `:backspace` only when it was already empty.
+Stepping back visits each prompt that was skipped or that Finish passed. Going forward again works out suggestions afresh.
+
+If your own text field does the editing, send `:set_text` when it changes, and `:backspace` only when it was already empty. If the person types over an untouched text, send that as `:insert`, since setting a text to what it already is leaves it untouched.
 
 ## Searching
 Commands, choices and items are all searched by their labels, ignoring case and accents. A letter whose capital is several letters counts as those letters, so "STRASSE" finds "Straße", and "fi" finds the ligature ﬁ.
@@ -80,31 +125,33 @@ Only the first 1,000 characters of a label are searched, counting Unicode code p
 A search lists nothing if its different words, spelled out and in small letters, total more than 10,000 code points. The text stays as it was typed.
 
 ## Drawing
-`session.view(page_size)` returns the `trail` of what's been decided, the `parameter` that's being asked for, the `text`, the page of `rows` that has the highlight, the whole `row_count`, the `highlighted` index, and any `refusal`, which prints as a sentence. A row has an `index`, a `label`, a `detail`, the byte offsets that `matched`, `is_highlighted` and `is_marked`. A command's detail is the title of the panel that would handle it. A list that does its own scrolling can call `session.rows(first, count)`.
+`session.view(page_size)` returns the `trail` of what's been decided, the `parameter` that's being asked for, the `text` and whether it `is_untouched`, the page of `rows` that has the highlight, the whole `row_count`, the `highlighted` index, and any `refusal`, which prints as a sentence. A row has an `index`, a `label`, a `detail`, the byte offsets that `matched`, `is_highlighted` and `is_marked`. A command's detail is the title of the panel that would handle it. A list that does its own scrolling can call `session.rows(first, count)`.
 
 A session keeps the context that it was opened with. If a panel or an item goes away meanwhile, drop the session, or ignore an invocation that names it.
 
 ## What's proved
 For any commands, context and inputs (the claims start in proved.stet and session.stet):
-- An invocation has a value for every parameter that its command was registered with, of that parameter's type and within its range, options or check. No `:items` argument holds the same item twice. Reading an argument by name gives that parameter's value.
+- An invocation has a value for every parameter that its command was registered with, of that parameter's type and within its range, options or check, unless the parameter is optional and was left out. Every item in it is one that the context listed or selected, whatever was suggested. No `:items` argument holds the same item twice. Reading an argument by name gives that parameter's value.
 - It goes to the first panel that offers the command, in the chain that was given when the box opened.
-- What's issued is what was chosen, however a search ordered the rows. The command is the one that was highlighted at Enter. Each argument is what its prompt had highlighted, marked or typed at Enter, or else what the selection settled. An answer that was stepped back over doesn't count.
+- What's issued is what was chosen, however a search ordered the rows. The command is the one that was highlighted at Enter or Finish. Each argument is what its prompt had highlighted, marked or typed then, exactly the suggested value if its text was untouched, or else what the selection settled. It's left out just by Skip, by Enter with no text at an optional typed prompt, or by Finish doing one of those. An answer that was stepped back over doesn't count.
 - Each row has the label and detail of what picking it would give, and the view has just the page with the highlighted row, unless its size is 0. The trail has the command and its arguments in order, and the view's `parameter` is the one that the answer will go to.
 - Each of a row's `matched` offsets is the start of a character in its label, and they rise, with none repeated. Which characters they are is only tested.
 - The selection settles an argument just when the table above says so. That argument is never asked for, and an `:item` is never guessed from among several.
-- A prompt opens blank, with a row for every offered command, option or item. After that, only typing changes its text, and Backspace shortens it. Only `:toggle` changes a mark, on the highlighted row, and it does so just in an `:items` prompt.
+- A prompt opens with a row for every offered command, option or item. It shows the app's first valid suggestion, or else the registered one if that's valid, and is otherwise blank. Which items are marked is proved, and their order is only tested.
+- After that, only typing changes a prompt's text. Inserting replaces it if it's untouched and otherwise adds to it, and Backspace shortens it. Only `:toggle` changes a mark, on the highlighted row, and it does so just in an `:items` prompt.
 - `:highlight` goes to the row that it names, and Up and Down move by one and wrap around. A change of text highlights the first row, and setting the text to what it already is leaves the rows and the highlight alone.
-- Enter accepts every valid answer. Otherwise it sets a refusal, which lasts until the next input.
-- Stepping back to a prompt, from however far, shows its text, rows, highlight and marks exactly as they were.
-- A session issues at most one command, only at Enter, and never after Escape.
+- Enter accepts every valid answer, and Skip is accepted just at an optional prompt. Otherwise they set a refusal, which lasts until the next input.
+- Finish first acts as Enter. Then it gives Enter to each prompt that opens with a suggestion, and Skip to each other optional one, and stops with no refusal at the first that's neither.
+- Stepping back to a prompt, from however far, shows its text, rows, highlight and marks exactly as they were, untouched or not. One that Finish passed is as it opened.
+- A session issues at most one command, only at Enter, Skip or Finish, and never after Escape.
 
 The proofs are checked with Int as the type of actions, and the demo's function as the check for a `:checked_text`. They're about the calls that return, and don't rule out a panic. Indexes into the list of rows are checked at run time, since they come from extra/fuzzy, which claims nothing about them. So are the name and type that you read an argument by.
 
 The rest is only tested:
-- By examples, and against a plain model on 3,000 random sessions: which rows a search keeps, their order and their `matched` offsets, how much Backspace deletes, which refusal is given, and the wording of the trail. The model takes its scores and offsets from extra/fuzzy, and its text is ASCII apart from ß and ẞ.
+- By examples, and against a plain model on 3,000 random sessions: which rows a search keeps, their order and their `matched` offsets, how much Backspace deletes, which refusal is given, the order of suggested marks, and the wording of the trail and of a suggested text. The model takes its scores and offsets from extra/fuzzy, and its text is ASCII apart from ß and ẞ.
 - On every character that has a case: that a label is found as written, in capitals and in small letters. On random labels: that one with a ß or the like matches, ranks and ties as if it were spelled out, and that nothing past the first 1,000 characters counts.
-- By examples alone: other Unicode in a search, Unicode under Backspace, searches of many words, lists of 1,000 rows and more, and which commands `Registry.add` refuses. Its check of a range is also tested on random bounds.
+- By examples alone: other Unicode in a search, Unicode under Backspace, searches of many words and their limit, lists of 1,000 rows and more, and which commands `Registry.add` refuses. Its check of a range is also tested on random bounds.
 
-test/large.stet runs 10,000 commands, 50 panels and 500,000 items. Opening the box there takes about 40 ms, opening the item prompt 250 ms, and a keystroke up to 20 ms. It also opens 150,000 commands, pastes megabytes into a search and searches for labels of five million characters, and fails if any step takes 5 s.
+test/large.stet runs 10,000 commands, 50 panels and 500,000 items. Opening the box there takes about 40 ms, opening the item prompt 250 ms, and a keystroke up to 20 ms. Finish takes 0.7 s to pass that prompt with every item suggested. It also opens 150,000 commands, pastes megabytes into a search and searches for labels of five million characters, and fails if any step takes 5 s.
 
-Since the typed text is never cut, a search takes time for each different word for as long as a label matches them all. Pasting a megabyte of different numbers that all match takes about 4 s, and a megabyte that's contrived to be slow can take a minute. Toggling or drawing a row takes time in proportion to the number of marks, so marking 200,000 items one by one takes 1.5 s.
+A search takes time for each different word, and for each label that matches them all. At the limit of 10,000 code points, the slowest search of one label that we could contrive takes a third of a second with drawing, so a page of 20 such labels takes 6 s. 2,500 numbers take 1 s among 10,000 short labels that each match them all. Toggling takes time in proportion to the number of marks, so marking 200,000 items one by one takes 1.5 s.
