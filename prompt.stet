@@ -128,6 +128,12 @@ internal fn Prompt.takes_several(self) -> Bool {
 }
 
 internal fn Prompt.is_optional(self) -> Bool {
+  claim if @question is :next_argument(draft, _) {
+    result == draft.command.parameters[draft.values.size].is_optional
+  } else {
+    not result
+  }
+
   @parameter() is some(parameter) and parameter.is_optional
 }
 
