@@ -1,19 +1,25 @@
 # Notes
 
 ## Open questions
-None.
+The ticket for Repeat says that all but the selection "is as it was last time". It doesn't say what happens if the app has changed since, where that can clash with rules 1 and 2. Are these right?
+- Repeat goes to the panel that would handle the command now, and not to last time's. It's refused if no panel offers the command.
+- It's refused if an argument that it would keep is no longer valid, or holds an item that's neither listed nor selected now. It doesn't drop that item or leave the argument out, as rule 12 forbids that.
+- Those refusals also read "There's nothing to repeat", the only wording that the ticket gives.
 
 ## Rules that must always hold
-1. A command is never issued with a missing or wrongly typed argument. A required argument is never left out, and no suggestion gets an invalid value or an unlisted item into a command.
+1. A command is never issued with a missing or wrongly typed argument. A required argument is never left out, and no suggestion or Repeat gets an invalid value or an unlisted item into a command.
 2. A command goes to the panel that had focus when the box opened, or its nearest willing ancestor.
 3. Stepping back restores a prompt exactly, and never puts a suggestion over what I typed, highlighted or marked.
 4. One opening of the box issues at most one command, and none after Escape.
-5. What's issued is what I chose: the rows that I picked, the text that I typed, the suggestions that I accepted and what I had selected.
+5. What's issued is what I chose: the rows that I picked, the text that I typed, the suggestions that I accepted, the invocation that I repeated and what I had selected.
 6. I'm not asked for what my selection settles, and the box never guesses among several selected things.
 7. Typing a label of up to 1,000 characters finds it, whether I type it as written, in capitals or in small letters.
 8. Searching never alters what's shown or issued: labels stay as they were given, and my text stays as I typed it.
 9. No one label, however long, lets a search freeze the app or use up its memory.
 10. Finish does just what Enter would, followed by Enter at each suggestion and Skip at each other optional prompt. It never picks a later row that nobody suggested.
+11. Repeat never asks me anything. It either issues the command or is refused.
+12. Repeat changes no argument but those that my selection settles.
+13. A refused Repeat leaves my text, highlight and marks as they were.
 
 ## Other rules
 - A session never looks at the app again after the box opens, even if a panel closes or an item is deleted.
@@ -45,4 +51,7 @@ None.
 - Marks survive a change of search, and marked items are issued in the order they were marked. The highlighted row counts only if nothing is marked.
 - Backspace deletes a whole character as a person sees it, such as a flag.
 - Stepping back visits each prompt that was skipped or that Finish passed, but not the arguments that the selection settled. It forgets the prompt that it leaves, so going forward works out suggestions afresh. From the list of commands it does nothing.
+- Repeat takes an argument from the selection even if it was left out last time, or last time's is no longer valid. A selection that doesn't settle it, such as two files for one, keeps last time's.
+- A repeated item is the same item by kind and id, with the label and detail that it's listed with now.
+- If a command has been registered anew with other parameters, Repeat matches arguments by name. A new parameter counts as left out last time, and Repeat is refused if one of last time's is gone.
 - A refusal is shown until the next input.
