@@ -99,7 +99,7 @@ internal fn Value.detail(self) -> Text {
   if self is :item(item) | :items([item]) { item.detail } else { "" }
 }
 
-// Why an answer, or Skip, wasn't accepted.
+// Why an answer, Skip or Repeat wasn't accepted.
 pub type Refusal =
   | needs_text
   | needs_integer(Int, Int)
@@ -107,6 +107,7 @@ pub type Refusal =
   | needs_row
   | failed_check(Text)
   | not_optional
+  | nothing_to_repeat
 
 pub Refusal is Shown {
   fn text(self) -> Text {
@@ -117,6 +118,7 @@ pub Refusal is Shown {
       :needs_row => "There's nothing to pick"
       :failed_check(complaint) => complaint
       :not_optional => "This can't be left out"
+      :nothing_to_repeat => "There's nothing to repeat"
     }
   }
 }

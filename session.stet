@@ -6,6 +6,7 @@ import ./focus { goes_to }
 import ./invocation { Invocation, is_complete }
 import ./picker { Picker, Row }
 import ./prompt { Context, Prompt, Reply, was_chosen }
+import ./repeat { repeat_among }
 
 pub type Input =
   | insert(Text)    // Adds to the end of the text, or replaces one that's untouched.
@@ -19,11 +20,13 @@ pub type Input =
   | enter
   | skip    // Leaves an optional argument out, whatever is typed or marked.
   | finish  // Acts as Enter, and then passes each prompt that has a suggestion or is optional.
+  | repeat  // Among the commands, issues the last invocation again, with what's selected now.
   | escape
 
 pub type Session<Action: Owned + Key + Copy> {
   pub readonly registry: ProofOnly<Registry<Action>>,
   pub readonly context: Context<Action>,
+  pub readonly last: Invocation<Action>?,
   prompt: Prompt<Action>,
   earlier: List<Prompt<Action>> = [],  // The prompts that led here, each just as it was left.
   refusal: Refusal? = none,
@@ -33,7 +36,12 @@ pub type Session<Action: Owned + Key + Copy> {
   claim every at, prompt in @earlier { prompt.is_valid(@earlier[..at], @registry, @context) }
 
 // Opens the box. The session keeps the context, so it doesn't matter where the focus goes next.
-pub fn Session.open(registry: Registry<Action>, take context: Context<Action>) -> Session<Action> {
+// `last` is the last invocation that was issued, which only Repeat looks at.
+pub fn Session.open(
+  registry: Registry<Action>,
+  take context: Context<Action>,
+  take last: Invocation<Action>? = none,
+) -> Session<Action> {
   claim identical(result.registry, registry) and identical(result.context, old context)
   claim result.is_open and result.earlier.is_empty() and result.prompt.picker.is_blank()
 
@@ -48,6 +56,7 @@ pub fn Session.open(registry: Registry<Action>, take context: Context<Action>) -
     registry: proof_only(registry),
     prompt: Prompt.for_command(registry, context.focus_chain),
     context,
+    last,
   }
 }
 
@@ -121,6 +130,7 @@ pub fn Session.handle(edit self, input: Input) -> Invocation<Action>? {
     :enter => return @step_forward(:answer)
     :skip => return @step_forward(:skip)
     :finish => return @finish()
+    :repeat => return @repeat()
     :escape => @is_open = false
   }
 
@@ -159,7 +169,7 @@ spec fn is_edited_by(input: Input, before: Picker, after: Picker) -> Bool {
       before.matches.get(before.highlight) == entry
         or after.marked.has(entry) == before.marked.has(entry)
     }
-    :back | :enter | :skip | :finish | :escape => identical(after, before)
+    :back | :enter | :skip | :finish | :repeat | :escape => identical(after, before)
   }
 }
 
@@ -207,6 +217,18 @@ fn Session.finish(edit self) -> Invocation<Action>? {
   }
 
   issued
+}
+
+fn Session.repeat(edit self) -> Invocation<Action>? {
+  if @prompt.question is :which_command(offered)
+      and @last is some(last)
+      and repeat_among(offered, last, @context) is some(issued) {
+    @is_open = false
+    return issued
+  }
+
+  @refusal = :nothing_to_repeat
+  none
 }
 
 fn Session.step_back(edit self) {

@@ -296,6 +296,7 @@ fn Model.handle(edit self, input: Input) -> Issued? {
     :enter => return @enter()
     :skip => return @skip()
     :finish => return @finish()
+    :repeat => @refusal = :nothing_to_repeat
     :escape => @is_open = false
   }
 
@@ -472,7 +473,7 @@ fn random_context(edit rng: random.Rng, commands: [Command<Int>]) -> Context<Int
 
 fn random_input(edit rng: random.Rng) -> Input {
   text = one_of(edit rng, ["", "a", "b", "A", "B", "aB", " ", "b a b", "1", "7", "2.5", "s", "ß"])
-  match rng.below(112) {
+  match rng.below(115) {
     0 => :escape
     1..=30 => :enter
     31..=50 => :set_text(text)
@@ -480,6 +481,7 @@ fn random_input(edit rng: random.Rng) -> Input {
     56..=60 => :highlight(rng.below(5) - 1)
     61..=66 => :skip
     67..=72 => :finish
+    73..=75 => :repeat
     else => one_of(edit rng, [Input.backspace, :back, :up, :down, :toggle, :toggle])
   }
 }
@@ -526,7 +528,7 @@ fn compare_sessions(seed: u64, count: Size) -> Reached {
 }
 
 test "a session shows and issues what the model does" {
-  reached = compare_sessions(1, 3000)
+  reached = compare_sessions(1, 4000)
 
   // The comparison would show little if random keys seldom got through the prompts, or seldom
   // picked a row that a search had moved.

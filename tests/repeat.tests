@@ -1,0 +1,152 @@
+// Repeat, as an app sees it.
+
+import palette {
+  Command, Context, Input, Invocation, Item, Panel, Parameter, Registry, Selection, Session,
+  Suggested, Value, View,
+}
+import ./office { command, notes, plan, press }
+
+const draft_values: List<Value> = [:item(notes), :integer(3), :choice("A5"), :text("Draft")]
+const plan_values: List<Value> = [:item(plan), :integer(3), :choice("A5"), :text("Draft")]
+
+fn close_and_print() -> List<Command<Text>> {
+  [
+    command("Close", []),
+    command("Print", [
+      Parameter { name: "File", kind: :item("file"), from_selection: true },
+      Parameter { name: "Copies", kind: :integer(1, 99), suggestion: :value(:integer(1)) },
+      Parameter {
+        name: "Paper",
+        kind: :choice(["A3", "A4", "A5"]),
+        suggestion: :value(:choice("A4")),
+      },
+      Parameter { name: "Footer", kind: :text, is_optional: true },
+    ]),
+  ]
+}
+
+fn window(selected: [Item] = [], text: Str = "") -> Context<Text> {
+  Context {
+    focus_chain: [
+      Panel { id: "window", title: "Window", offers: ["Close", "Print", "Go to line"] },
+    ],
+    selection: Selection { items: selected, text },
+    items: [notes, plan],
+  }
+}
+
+fn open(
+  last: Invocation<Text>?,
+  context: Context<Text> = window(),
+  commands: List<Command<Text>> = close_and_print(),
+) -> Session<Text> {
+  var registry = Registry<Text>.new()
+  for it in commands { registry.add(it) }
+  Session.open(registry, context, last)
+}
+
+// Returns what the last of these inputs issues.
+fn issue(take session: Session<Text>, inputs: [Input]) -> Invocation<Text> {
+  press(edit session, inputs[..inputs.size - 1])
+  issued = session.handle(inputs[inputs.size - 1]) else panic("nothing was issued")
+  expect not session.is_open
+  issued
+}
+
+fn the_draft() -> Invocation<Text> {
+  issue(open(none), [
+    :down,
+    :enter,
+    :enter,
+    :insert("3"),
+    :enter,
+    :down,
+    :enter,
+    :insert("Draft"),
+    :enter,
+  ])
+}
+
+// Presses Repeat, which must change nothing but the refusal.
+fn refused(take session: Session<Text>) -> Session<Text> {
+  before = session.view(9)
+  press(edit session, [:repeat])
+  expect session.is_open and session.view(9) == View { ..before, refusal: :nothing_to_repeat }
+  session
+}
+
+test "Repeat issues the last invocation again, and closes the box" {
+  session = open(the_draft())
+  expect session.view(9).rows.map(row => row.label) == ["Close", "Print"]
+  expect session.view(9).highlighted == 0
+
+  issued = issue(session, [:repeat])
+  expect issued.action == "Print" and issued.panel == "window" and issued.values == draft_values
+}
+
+test "Repeat takes the selected file, and can be repeated in turn" {
+  issued = issue(open(the_draft(), window([plan])), [:repeat])
+  expect issued.values == plan_values
+  expect issue(open(issued), [:repeat]).values == plan_values
+}
+
+test "Repeat works when the search lists nothing" {
+  var session = open(the_draft())
+  press(edit session, [:insert("zz")])
+  expect session.view(9).row_count == 0
+  expect issue(session, [:repeat]) == the_draft()
+}
+
+test "Repeat ignores suggestions, and leaves out what was left out" {
+  last = issue(open(none, window([notes])), [:down, :finish])
+  expect last.values == [:item(notes), :integer(1), :choice("A4"), :left_out]
+
+  suggestions: List<Suggested<Text>> = [
+    Suggested { action: "Print", parameter: "Copies", value: :integer(4) },
+    Suggested { action: "Print", parameter: "Footer", value: :text("Final") },
+  ]
+
+  expect issue(open(last, Context { ..window(), suggestions }), [:repeat]) == last
+}
+
+test "Repeat is refused with no last invocation" {
+  var session = open(none)
+  press(edit session, [:down])
+  session = refused(session)
+  expect session.view(9).refusal.map(it => "{it}") == "There's nothing to repeat"
+  expect session.view(9).highlighted == 1
+
+  press(edit session, [:up])
+  expect session.view(9).refusal is none
+
+  last = issue(session, [:enter])
+  expect last.action == "Close"
+  expect issue(open(last), [:down, :repeat]).action == "Close"
+}
+
+test "Repeat is refused at a prompt, and works after stepping back" {
+  var session = open(the_draft(), window([plan]))
+  press(edit session, [:down, :enter])
+  session = refused(session)
+  view = session.view(9)
+  expect view.parameter?.name == "Copies" and view.text == "1" and view.is_untouched
+  expect issue(session, [:insert("7"), :back, :repeat]).values == plan_values
+}
+
+test "Repeat takes selected text only if it's valid" {
+  line = Parameter { name: "Line", kind: :integer(1, 500), from_selection: true }
+  commands = close_and_print() + [command("Go to line", [line])]
+  last = issue(open(none, window(), commands), [:up, :enter, :insert("40"), :enter])
+  expect issue(open(last, window(text: "12"), commands), [:repeat]).integer("Line") == 12
+  expect issue(open(last, window(text: "abc"), commands), [:repeat]).integer("Line") == 40
+}
+
+test "Repeat doesn't guess among several selected files" {
+  expect issue(open(the_draft(), window([plan, notes])), [:repeat]).values == draft_values
+}
+
+test "Repeat issues nothing once the box is closed" {
+  var session = open(the_draft())
+  _ = session.handle(each(Input.escape, :enter, :repeat))
+  expect session.handle(:repeat) is none
+}
