@@ -1,7 +1,7 @@
 // Repeat, as an app sees it.
 
 import palette {
-  Command, Context, Input, Invocation, Item, Panel, Parameter, Registry, Selection, Session,
+  Command, Context, Input, Invocation, Item, Kind, Panel, Parameter, Registry, Selection, Session,
   Suggested, Value, View,
 }
 import ./office { command, notes, plan, press }
@@ -28,7 +28,7 @@ fn close_and_print() -> List<Command<Text>> {
 fn window(selected: [Item] = [], text: Str = "") -> Context<Text> {
   Context {
     focus_chain: [
-      Panel { id: "window", title: "Window", offers: ["Close", "Print", "Go to line"] },
+      Panel { id: "window", title: "Window", offers: ["Close", "Print", "Go to line", "Zip"] },
     ],
     selection: Selection { items: selected, text },
     items: [notes, plan],
@@ -149,4 +149,95 @@ test "Repeat issues nothing once the box is closed" {
   var session = open(the_draft())
   _ = session.handle(each(Input.escape, :enter, :repeat))
   expect session.handle(:repeat) is none
+}
+
+test "Repeat goes to the panel that would handle the command now" {
+  viewer = Panel<Text> { id: "viewer", title: "Viewer", offers: ["Print"] }
+  in_viewer = Context { ..window(), focus_chain: [viewer] + window().focus_chain }
+  issued = issue(open(the_draft(), in_viewer), [:repeat])
+  expect issued.panel == "viewer" and issued.values == draft_values
+  expect issue(open(issued), [:repeat]).panel == "window"
+}
+
+test "Repeat is refused if the command isn't offered, or isn't registered" {
+  dialog = Panel<Text> { id: "dialog", title: "Dialog", offers: ["Close"] }
+  _ = refused(open(the_draft(), Context { ..window(), focus_chain: [dialog] }))
+  _ = refused(open(the_draft(), Context { ..window(), focus_chain: [] }))
+  _ = refused(open(the_draft(), window(), [command("Close", [])]))
+}
+
+test "Repeat is refused if its file is gone, unless the selection settles another" {
+  items: List<Item> = [plan, Item { ..notes, kind: "folder" }]
+  _ = refused(open(the_draft(), Context { ..window(), items }))
+  expect issue(open(the_draft(), Context { ..window([plan]), items }), [:repeat]).values
+    == plan_values
+}
+
+test "a repeated file is as it's listed now" {
+  renamed = Item { ..notes, label: "todo.md" }
+  context = each(Context { ..window(), items: [renamed, notes] }, window([plan, renamed]))
+  expect issue(open(the_draft(), context), [:repeat]).item("File") == renamed
+}
+
+fn zip() -> List<Command<Text>> {
+  files = Parameter { name: "Files", kind: :items("file"), from_selection: true, is_optional: true }
+  [command("Zip", [files])]
+}
+
+test "Repeat keeps all of several items, in order, or else is refused" {
+  last = issue(open(none, window(), zip()), [:enter, :down, :toggle, :up, :toggle, :enter])
+  renamed = Item { ..notes, label: "todo.md" }
+  context = Context { ..window(), items: [renamed, notes, plan] }
+  expect issue(open(last, context, zip()), [:repeat]).items("Files") == [plan, renamed]
+  _ = refused(
+    open(last, Context { ..window(), items: [plan, Item { ..notes, kind: "folder" }] }, zip())
+  )
+}
+
+test "the selection settles an argument that was left out last time" {
+  last = issue(open(none, window(), zip()), [:finish])
+  expect last.is_left_out("Files")
+  expect issue(open(last, window([plan]), zip()), [:repeat]).items("Files") == [plan]
+}
+
+test "a refused Repeat leaves the text, the highlight and the marks" {
+  var session = open(the_draft(), window(), zip() + close_and_print())
+  press(edit session, [:enter, :toggle, :insert("md"), :down])
+  expect issue(refused(session), [:enter]).items("Files") == [notes]
+}
+
+// Opens the box with the draft, in an app whose Print now has these parameters.
+fn with_print_of(parameters: [Parameter]) -> Session<Text> {
+  open(the_draft(), window(), [command("Print", parameters)])
+}
+
+test "arguments are matched by name if the command's parameters have changed" {
+  parameters = the_draft().parameters
+  expect issue(with_print_of(parameters.reversed()), [:repeat]).values == draft_values.reversed()
+
+  header = Parameter {
+    name: "Header",
+    kind: :text,
+    is_optional: true,
+    suggestion: :value(:text("Top")),
+  }
+
+  expect issue(with_print_of([header] + parameters), [:repeat]).values
+    == [Value.left_out] + draft_values
+  _ = refused(with_print_of([Parameter { ..header, is_optional: false }] + parameters))
+  _ = refused(with_print_of(parameters[..3]))
+}
+
+test "Repeat is refused if an argument is no longer valid, even an optional one" {
+  changes: List<(Size, Kind)> = [
+    (0, :items("file")),
+    (1, :integer(1, 2)),
+    (2, :choice(["A4"])),
+    (3, :yes_no),
+  ]
+  for (at, kind) in changes {
+    var parameters = copy the_draft().parameters
+    parameters[at].kind = kind
+    _ = refused(with_print_of(parameters))
+  }
 }
