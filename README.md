@@ -148,7 +148,7 @@ For any commands, context and inputs (the claims start in proved.stet and sessio
 The proofs are checked with Int as the type of actions, and the demo's function as the check for a `:checked_text`. They're about the calls that return, and don't rule out a panic. Indexes into the list of rows are checked at run time, since they come from extra/fuzzy, which claims nothing about them. So are the name and type that you read an argument by.
 
 The rest is only tested:
-- By examples, and against a plain model on 4,000 random sessions: which rows a search keeps, their order and their `matched` offsets, how much Backspace deletes, which refusal is given, the order of suggested marks, and the wording of the trail and of a suggested text. The model takes its scores and offsets from extra/fuzzy, and its text is ASCII apart from ß and ẞ.
+- By examples, and against a plain model on 8,000 random sessions: which rows a search keeps, their order and their `matched` offsets, how much Backspace deletes, which refusal is given, the order of suggested marks, and the wording of the trail and of a suggested text. The model takes its scores and offsets from extra/fuzzy, and its text is ASCII apart from ß and ẞ.
 - On every character that has a case: that a label is found as written, in capitals and in small letters. On random labels: that one with a ß or the like matches, ranks and ties as if it were spelled out, and that nothing past the first 1,000 characters counts.
 - By examples alone: other Unicode in a search, Unicode under Backspace, searches of many words and their limit, lists of 1,000 rows and more, and which commands `Registry.add` refuses. Its check of a range is also tested on random bounds.
 

@@ -3,8 +3,8 @@
 // how well and where.
 
 import palette {
-  Command, Context, Input, Item, Kind, Panel, Parameter, Refusal, Registry, Row, Selection, Session,
-  Suggested, Suggestion, Value, View,
+  Command, Context, Input, Invocation, Item, Kind, Panel, Parameter, Refusal, Registry, Row,
+  Selection, Session, Suggested, Suggestion, Value, View,
 }
 import random
 import unicode
@@ -27,6 +27,7 @@ type Issued { action: Int, panel: Text, values: List<Value> }
 type Model {
   commands: List<Command<Int>>,  // A command's action is its position here.
   context: Context<Int>,
+  last: Issued?,
   screen: Screen = Screen {},
   past: List<Screen> = [],
   refusal: Refusal? = none,
@@ -260,6 +261,43 @@ fn Model.registered_value(self, parameter: Parameter) -> Value? {
   }
 }
 
+fn Model.repeated(self) -> Issued? {
+  last = try @last
+  parameters = @commands[last.action].parameters  // A parameter's name is its position.
+  if @screen.command is not none or last.values.size > parameters.size { return none }
+
+  var values = List<Value>()
+  for at, parameter in parameters {
+    kept = @kept_value(parameter, last.values.get(at) else Value.left_out)
+    values.push(try (selected_value(parameter, @context.selection) else kept))
+  }
+
+  Issued { action: last.action, panel: (try @handler(last.action)).id, values }
+}
+
+// Returns the same answer as last time, if its prompt would take that now.
+fn Model.kept_value(self, parameter: Parameter, value: Value) -> Value? {
+  if value is :left_out {
+    return if parameter.is_optional { value } else { none }
+  }
+
+  match (parameter.kind, value) {
+    (:yes_no, :yes_no(_)) => value
+    (:choice(labels), :choice(label)) if labels.has(label) => value
+    (:item(kind), :item(item)) => :item(try @listing_of(item, kind))
+    (:items(kind), :items(items)) => {
+      found = items.filter_map(item => @listing_of(item, kind))
+      if found.size == items.size { :items(found) } else { none }
+    }
+    else => if typed_value(parameter.kind, in_words(value)) == value { value } else { none }
+  }
+}
+
+fn Model.listing_of(self, item: Item, kind: Str) -> Item? {
+  of_kind(@context.selection.items + @context.items, kind)
+    .first_where(it => is_same_thing(it, item))
+}
+
 fn Model.retype(edit self, take text: Text) {
   if text != @screen.text {
     @screen = Screen { ..@screen, text, is_untouched: false, row: 0 }
@@ -296,7 +334,11 @@ fn Model.handle(edit self, input: Input) -> Issued? {
     :enter => return @enter()
     :skip => return @skip()
     :finish => return @finish()
-    :repeat => @refusal = :nothing_to_repeat
+    :repeat => {
+      issued = @repeated()
+      if issued is none { @refusal = :nothing_to_repeat } else { @is_open = false }
+      return issued
+    }
     :escape => @is_open = false
   }
 
@@ -492,11 +534,18 @@ type Reached {
   reordered_picks: Int = 0,
   suggested_marks: Int = 0,
   passing_finishes: Int = 0,  // Those that passed a prompt.
+  repeats: Int = 0,           // Those that issued arguments.
 }
 
-fn compare_sessions(seed: u64, count: Size) -> Reached {
+fn as_issued(it: Invocation<Int>) -> Issued {
+  Issued { action: it.action, panel: it.panel, values: it.values }
+}
+
+// Each app opens the box twice, so the last invocation may be its own or another app's.
+fn compare_sessions(seed: u64, app_count: Size) -> Reached {
   var rng = random.new(seed), reached = Reached {}
-  for _ in 0..count {
+  var last: Invocation<Int>? = none
+  for _ in 0..app_count {
     var registry = Registry<Int>.new(), commands = List<Command<Int>>()
     while commands.size < 4 {
       command = random_command(edit rng, commands.size)
@@ -504,27 +553,46 @@ fn compare_sessions(seed: u64, count: Size) -> Reached {
       commands.push(command)
     }
 
-    context = random_context(edit rng, commands)
-    var session = Session.open(registry, context), model = Model { commands, context }
-    for _ in 0..50 {
-      input = random_input(edit rng)
-      if input is :enter and model.is_open and model.is_reordered() { reached.reordered_picks += 1 }
+    for _ in 0..2 {
+      if rng.below(10) == 0 { last = none }
 
-      depth = session.depth()
-      issued = session.handle(input)
-        .map(it => Issued { action: it.action, panel: it.panel, values: it.values })
-      expect issued == model.handle(input)
-      expect session.is_open == model.is_open
-
-      page_size = one_of(edit rng, [0, 1, 2, 3, 99, 99])
-      expect session.view(page_size) == model.view(page_size)
-      if issued?.values.size == 3 { reached.long_invocations += 1 }
-      if session.depth() > depth and model.screen.marked.size > 0 { reached.suggested_marks += 1 }
-      if session.depth() > depth + 1 { reached.passing_finishes += 1 }
+      context = random_context(edit rng, commands)
+      session = Session.open(registry, context, last)
+      model = Model { commands, context, last: last.map(as_issued) }
+      last = compare_inputs(edit rng, session, model, edit reached) else last
     }
   }
 
   reached
+}
+
+// Gives both the same random inputs, and returns what was issued.
+fn compare_inputs(
+  edit rng: random.Rng,
+  take session: Session<Int>,
+  take model: Model,
+  edit reached: Reached,
+) -> Invocation<Int>? {
+  var outcome: Invocation<Int>? = none
+  for _ in 0..50 {
+    input = random_input(edit rng)
+    if input is :enter and model.is_open and model.is_reordered() { reached.reordered_picks += 1 }
+
+    depth = session.depth()
+    issued = session.handle(input)
+    expect issued.map(as_issued) == model.handle(input)
+    expect session.is_open == model.is_open
+
+    page_size = one_of(edit rng, [0, 1, 2, 3, 99, 99])
+    expect session.view(page_size) == model.view(page_size)
+    if issued?.values.size == 3 { reached.long_invocations += 1 }
+    if session.depth() > depth and model.screen.marked.size > 0 { reached.suggested_marks += 1 }
+    if session.depth() > depth + 1 { reached.passing_finishes += 1 }
+    if input is :repeat and issued is some(it) and it.values.size > 0 { reached.repeats += 1 }
+    outcome = issued else outcome
+  }
+
+  outcome
 }
 
 test "a session shows and issues what the model does" {
@@ -534,6 +602,7 @@ test "a session shows and issues what the model does" {
   // picked a row that a search had moved.
   expect reached.long_invocations >= 100 and reached.reordered_picks >= 100
   expect reached.suggested_marks >= 100 and reached.passing_finishes >= 100
+  expect reached.repeats >= 100
 }
 
 // This one gets new sessions from `stet test --for`.
