@@ -1,6 +1,6 @@
 // The palette in a terminal. This file turns keys into Inputs, and draws each View.
 
-import palette { Input, Registry, Row, Session, View }
+import palette { Input, Invocation, Registry, Row, Session, View }
 import screen_io
 import terminal
 import unicode
@@ -10,7 +10,12 @@ import ./editor { Action, Editor }
 
 const page_size = 8
 
-type App { commands: Registry<Action>, editor: Editor = Editor {}, box: Session<Action>? = none }
+type App {
+  commands: Registry<Action>,
+  editor: Editor = Editor {},
+  box: Session<Action>? = none,
+  last: Invocation<Action>? = none,
+}
 
 fn input_for(event: tui.Event) -> Input? {
   match event {
@@ -23,6 +28,7 @@ fn input_for(event: tui.Event) -> Input? {
     :key(:enter, _) => :enter
     :key(:char('n'), :ctrl) => :skip
     :key(:char('f'), :ctrl) => :finish
+    :key(:char('r'), :ctrl) => :repeat
     :key(:escape, _) => :escape
     else => none
   }
@@ -32,7 +38,11 @@ fn input_for(event: tui.Event) -> Input? {
 fn App.send_to_box(edit self, event: tui.Event) -> Bool {
   edit session = @box else return false
   input = input_for(event) else return false
-  if session.handle(input) is some(issued) { @editor.run(issued) }
+  if session.handle(input) is some(issued) {
+    @editor.run(issued)
+    @last = issued
+  }
+
   if not session.is_open { @box = none }
   true
 }
@@ -46,7 +56,7 @@ fn App.view(edit self) {
   }
 
   if ui.is_pressed(:char('p'), mods: :ctrl, help: "commands") {
-    @box = Session.open(@commands, @editor.context())
+    @box = Session.open(@commands, @editor.context(), @last)
   }
 
   if ui.is_pressed(:tab, help: "move focus") { @editor.move_focus() }
@@ -82,7 +92,8 @@ fn draw_box(view: View) {
   })
 
   skip = if view.parameter?.is_optional == true { "  Ctrl-N leave out" } else { "" }
-  ui.label("Ctrl-F finish{skip}", Style { dim: true })
+  repeat = if view.parameter is none { "  Ctrl-R repeat" } else { "" }
+  ui.label("Ctrl-F finish{skip}{repeat}", Style { dim: true })
 }
 
 fn runs_of(row: Row) -> List<Run> {

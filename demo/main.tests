@@ -1,6 +1,7 @@
 const ctrl_p = "\u{10}"
 const ctrl_n = "\u{e}"
 const ctrl_f = "\u{6}"
+const ctrl_r = "\u{12}"
 const backspace = "\u{7f}"
 
 fn screen_after(keys: Str) -> Text {
@@ -47,4 +48,19 @@ test "Ctrl-F finishes a command, and Ctrl-N leaves an argument out" {
   expect screen_after(at_footer).contains("Ctrl-N leave out")
   expect screen_after("{at_footer}\r").contains("printed 3 copies on A4, with Draft")
   expect screen_after("{at_footer}{ctrl_n}").contains("printed 3 copies on A4, with no footer")
+}
+
+test "Ctrl-R repeats the last command, wherever the focus is now" {
+  expect screen_after(ctrl_p).contains("Ctrl-R repeat")
+  expect screen_after("{ctrl_p}{ctrl_r}").contains("There's nothing to repeat")
+  expect screen_after("{ctrl_p}find\rotter\r\t{ctrl_p}{ctrl_r}")
+    .contains("The sidebar looked for otter.")
+}
+
+test "Ctrl-R deletes the file that's selected now, and never one that's gone" {
+  deleted_notes = "\t{ctrl_p}del\r"
+  expect screen_after("{deleted_notes}{ctrl_p}{ctrl_r}").contains("There's nothing to repeat")
+
+  screen = screen_after("{deleted_notes}\t{ctrl_p}{ctrl_r}")
+  expect not screen.contains("plan.md") and screen.contains("budget.csv")
 }
