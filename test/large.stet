@@ -159,6 +159,23 @@ fn suggest_every_file(registry: Registry<Int>, context: Context<Int>) {
   expect_issued(edit session, 0, "0", files[..file_count - 1])
 }
 
+// Every file was issued last time, in reverse. Now all are listed, or all but the last one issued.
+fn repeat_with_every_file(registry: Registry<Int>, context: Context<Int>) {
+  selection = Selection { items: context.items.reversed() }
+  var session = Session.open(registry, Context { ..context, selection })
+  _ = session.handle(:enter)
+  _ = session.handle(:insert("done"))
+  last = session.handle(:enter) else panic("nothing was issued")
+
+  session = Session.open(registry, context, last)
+  timed("repeat with every file", () => {
+    if session.handle(:repeat) != last { panic("the invocation is wrong") }
+  })
+
+  session = Session.open(registry, Context { ..context, items: context.items[1..] }, last)
+  send(edit session, "repeat with one file gone", :repeat)
+}
+
 // Opening stays quick however the offers are spread over the panels, and if none is registered.
 fn open_with_many_commands() {
   count = 150_000
@@ -209,6 +226,7 @@ fn main() {
   expect_issued(edit session, 0, "0", context.items)
 
   suggest_every_file(registry, context)
+  repeat_with_every_file(registry, context)
   paste_into_search(registry, "src")
   paste_into_search(registry, "папка")
   search_for_long_labels(registry)
