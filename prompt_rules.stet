@@ -11,6 +11,7 @@ internal spec fn Prompt.is_valid(
 ) -> Bool {
   @comes_from(registry, context.focus_chain)
     and @is_needed(context.selection)
+    and @lists_every_command(registry, context.focus_chain)
     and @lists_every_option(context)
     and @has_only_items_of(context)
     and @is_labeled(context.focus_chain)
@@ -67,6 +68,16 @@ internal spec fn Prompt.lists_command(self, action: Action) -> Bool {
   @question is :which_command(drafts)
     and @picker.labels.size == drafts.size
     and any draft in drafts { draft.command.action == action }
+}
+
+spec fn Prompt.lists_every_command(
+  self,
+  registry: Registry<Action>,
+  chain: [Panel<Action>],
+) -> Bool {
+  @question is :next_argument(_, _) or every action, _ in registry.commands {
+    if any panel in chain { panel.offers.has(action) } { @lists_command(action) }
+  }
 }
 
 internal spec fn Prompt.lists_every_option(self, context: Context<Action>) -> Bool {

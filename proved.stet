@@ -11,6 +11,7 @@ import ./session { Input, Session, View }
 pub fn issued_by(
   registry: Registry<Int>,
   context: Context<Int>,
+  last: Invocation<Int>?,
   inputs: [Input],
 ) -> List<Invocation<Int>> {
   // No argument of the command, as it was registered, is missing or wrongly typed.
@@ -19,8 +20,8 @@ pub fn issued_by(
       and is_complete(issued.values, command.parameters)
   }
 
-  // Whatever is suggested or skipped, the app gets each argument that it requires, and no item that
-  // it didn't list.
+  // Whatever is suggested, skipped or repeated, the app gets each argument that it requires, and no
+  // item that it didn't list.
   claim every issued in result {
     every at, value in issued.values {
       (value is not :left_out or issued.parameters[at].is_optional)
@@ -34,7 +35,7 @@ pub fn issued_by(
   // Nothing is run twice, however often Enter is pressed.
   claim result.size <= 1
 
-  var session = Session.open(registry, context), all = List<Invocation<Int>>()
+  var session = Session.open(registry, context, last), all = List<Invocation<Int>>()
   for input in inputs {
     invariant all.size <= if session.is_open { 0 } else { 1 }
 
@@ -44,7 +45,7 @@ pub fn issued_by(
   all
 }
 
-// What an app sees of one Enter.
+// What an app sees of one input.
 pub data Step { before: View, issued: Invocation<Int>?, after: View }
 
 // These claims are in terms of what's drawn, so they can't share a mistake with Session's own about
@@ -80,6 +81,34 @@ pub fn press_enter(edit session: Session<Int>, page_size: Size) -> Step {
 
   before = session.view(page_size)
   issued = session.handle(:enter)
+  Step { before, issued, after: session.view(page_size) }
+}
+
+// What Repeat must never do, in terms of what the app sees.
+pub fn press_repeat(edit session: Session<Int>, page_size: Size) -> Step {
+  require session.is_open
+
+  // It never asks anything. It closes the box, or changes nothing there but the refusal.
+  claim session.is_open == (result.issued is none)
+  claim if result.issued is none {
+    identical(result.after, View { ..result.before, refusal: :nothing_to_repeat })
+  }
+
+  // It never abandons a command that's being filled in.
+  claim if result.before.parameter is not none { result.issued is none }
+
+  // Nothing that was typed is lost or replaced, unless the selection may fill its parameter.
+  claim if result.issued is some(issued) and session.last is some(last) {
+    every at, parameter in issued.parameters {
+      if not parameter.from_selection
+          and last.get(parameter.name) is some(:text(_) | :integer(_) | :number(_)) {
+        identical(last.get(parameter.name), some(issued.values[at]))
+      }
+    }
+  }
+
+  before = session.view(page_size)
+  issued = session.handle(:repeat)
   Step { before, issued, after: session.view(page_size) }
 }
 

@@ -6,7 +6,7 @@ import ./focus { goes_to }
 import ./invocation { Invocation, is_complete }
 import ./picker { Picker, Row }
 import ./prompt { Context, Prompt, Reply, was_chosen }
-import ./repeat { repeat_among }
+import ./repeat { can_repeat_with, is_repeat_of, repeat_among }
 
 pub type Input =
   | insert(Text)    // Adds to the end of the text, or replaces one that's untouched.
@@ -43,6 +43,7 @@ pub fn Session.open(
   take last: Invocation<Action>? = none,
 ) -> Session<Action> {
   claim identical(result.registry, registry) and identical(result.context, old context)
+  claim identical(result.last, old last)
   claim result.is_open and result.earlier.is_empty() and result.prompt.picker.is_blank()
 
   // No command that a panel offers is left out.
@@ -63,16 +64,24 @@ pub fn Session.open(
 // Takes one input. Returns the invocation if that completed it, which closes the session.
 pub fn Session.handle(edit self, input: Input) -> Invocation<Action>? {
   claim identical(@registry, old @registry) and identical(@context, old @context)
+  claim identical(@last, old @last)
   claim if result is some(issued) { @may_issue(issued) }
 
-  // What's issued is what was picked, typed or selected.
-  claim if result is some(issued) { @has_chosen(issued) }
+  // What's issued is what was picked, typed, selected or repeated.
+  claim if result is some(issued) {
+    if input is :repeat { @has_repeated(issued) } else { @has_chosen(issued) }
+  }
 
   spec goes_forward = old @is_open and input is :enter | :skip | :finish
   spec reply = if input is :skip { Reply.skip } else { Reply.answer }
   spec is_accepted = goes_forward and (old @prompt).accepts(reply)
 
-  claim if result is not none { is_accepted }
+  claim if input is :repeat {
+    (result is not none) == (old @is_open and (old self).can_repeat())
+  } else {
+    result is none or is_accepted
+  }
+
   claim @is_open == (old @is_open and result is none and input is not :escape)
 
   // Only going forward leaves a prompt behind, and only stepping back returns to it.
@@ -108,8 +117,11 @@ pub fn Session.handle(edit self, input: Input) -> Invocation<Action>? {
       == (@prompt.parameter()?.kind is some(:items(_)) and @prompt.picker.matches.size > 0)
   }
 
-  // A reply that isn't accepted is refused, until the next input.
-  claim if old @is_open { (@refusal is not none) == (goes_forward and not is_accepted) }
+  // A reply or a Repeat that isn't accepted is refused, until the next input.
+  claim if old @is_open {
+    (@refusal is not none)
+      == if input is :repeat { result is none } else { goes_forward and not is_accepted }
+  }
 
   if not @is_open { return none }
 
@@ -220,6 +232,15 @@ fn Session.finish(edit self) -> Invocation<Action>? {
 }
 
 fn Session.repeat(edit self) -> Invocation<Action>? {
+  claim (result is not none) == (old self).can_repeat()
+  claim if result is some(issued) {
+    @may_issue(issued)
+      and @has_repeated(issued)
+      and identical(self, Session { ..old self, is_open: false })
+  } else {
+    identical(self, Session { ..old self, refusal: :nothing_to_repeat })
+  }
+
   if @prompt.question is :which_command(offered)
       and @last is some(last)
       and repeat_among(offered, last, @context) is some(issued) {
@@ -378,6 +399,19 @@ spec fn Session.may_issue(self, issued: Invocation<Action>) -> Bool {
 pub spec fn Session.has_chosen(self, issued: Invocation<Action>) -> Bool {
   prompts = @earlier + [@prompt]
   was_chosen(issued.action, issued.parameters, issued.values, prompts, @context.selection)
+}
+
+// Whether it's among the commands, a panel offers the last one, and that has its arguments.
+spec fn Session.can_repeat(self) -> Bool {
+  @prompt.question is :which_command(_)
+    and @last is some(last)
+    and @registry.commands.get(last.action) is some(command)
+    and (any panel in @context.focus_chain { panel.offers.has(last.action) })
+    and can_repeat_with(command.parameters, last, @context)
+}
+
+spec fn Session.has_repeated(self, issued: Invocation<Action>) -> Bool {
+  @last is some(last) and is_repeat_of(issued, last, @context.selection)
 }
 
 // Whether the row looks like what picking it would give, and has the right highlight and mark.
