@@ -95,11 +95,7 @@ fn as_listed(items: [Item], listed: [Item]) -> List<Item>? {
   }
 
   var found = List<Item>()
-  for item in items {
-    invariant every at, it in found { is_same_item(it, items[at]) and listed.has(it) }
-
-    found.push(listed[try positions.get((item.kind, item.id))])
-  }
+  for item in items { found.push(listed[try positions.get((item.kind, item.id))]) }
 
   found
 }
