@@ -41,7 +41,7 @@ Close (Editor)
 window: notes.md -> todo.md
 ```
 
-demo/ has the box in a terminal, with real keys and drawing. Build it with `stet build demo/main.stet -o tmp/demo`, run tmp/demo, and press Ctrl-P. Its Print command has suggestions and an optional argument. Ctrl-F is Finish, and Ctrl-N is Skip.
+demo/ has the box in a terminal, with real keys and drawing. Build it with `stet build demo/main.stet -o tmp/demo`, run tmp/demo, and press Ctrl-P. Its Print command has suggestions and an optional argument. Ctrl-F is Finish, Ctrl-N is Skip, and Ctrl-R is Repeat.
 
 ## Arguments
 | Kind | The person | Read it with | With `from_selection`, it's settled by |
@@ -98,6 +98,50 @@ Inserting replaces an untouched text, and Backspace deletes just its last charac
 
 An `is_optional` argument is left out by `:skip`, or by Enter at a typed prompt with no text. The trail shows "(none)", and its value is `:left_out`. Ask `is_left_out(name)` first, since reading a left-out argument as a text or any other type panics.
 
+## Repeating the last command
+```stet
+import local/palette { Command, Context, Item, Panel, Parameter, Registry, Selection, Session }
+
+type Action = print | close
+
+fn with_selected(name: Str) -> Context<Action> {
+  Context {
+    focus_chain: [Panel { id: "window", title: "Window", offers: [:print] }],
+    selection: Selection { items: [Item { kind: "file", id: name, label: name }] },
+  }
+}
+
+fn main() {
+  file = Parameter { name: "File", kind: :item("file"), from_selection: true }
+  copies = Parameter { name: "Copies", kind: :integer(1, 99) }
+
+  var registry = Registry<Action>.new()
+  registry.add(Command { action: :print, title: "Print", parameters: [file, copies] })
+
+  var session = Session.open(registry, with_selected("notes.md"))
+  _ = session.handle(:enter)
+  _ = session.handle(:insert("3"))
+  last = session.handle(:enter)
+
+  session = Session.open(registry, with_selected("plan.md"), last)
+  issued = session.handle(:repeat) else return
+  Console.print("{issued.integer("Copies")} copies of {issued.item("File").label}")
+}
+```
+```
+3 copies of plan.md
+```
+
+Keep the last invocation that was issued, by Repeat or otherwise, and pass it to the next `Session.open`. That changes no row, prompt or suggestion. Among the commands, whatever is typed or highlighted, `:repeat` issues it again and closes the box. An argument that the selection settles now is taken from the selection. The rest are as they were, including those that were left out, and suggestions play no part.
+
+Like any command, it goes to the nearest willing panel in this opening's chain, which may not be last time's. Its items have the labels and details that they're listed with now.
+
+Repeat never asks anything. It's refused with "There's nothing to repeat", and changes nothing else, if:
+- there's no last invocation, or an argument is being asked for
+- no panel in the chain offers the command now, or it isn't registered
+- an argument that it would keep holds an item that's neither selected nor in the Context's `items`
+- the command's parameters have changed, so that last time's arguments no longer fit them
+
 ## Inputs
 `session.handle(input)` returns the invocation once there is one. Hide the box when `session.is_open` is false.
 
@@ -111,6 +155,7 @@ An `is_optional` argument is left out by `:skip`, or by Enter at a typed prompt 
 | `:enter` | Accepts the answer, or else sets the view's `refusal` |
 | `:skip` | Leaves an optional argument out, whatever is typed or marked. Elsewhere it's refused |
 | `:finish` | Acts as Enter, and then accepts each later prompt's suggestion, or else leaves it out if it's optional. It stops at the first with neither, or issues the command |
+| `:repeat` | Among the commands, issues the last invocation again, with what's selected now. Elsewhere it's refused |
 | `:escape` | Closes the session |
 
 Stepping back visits each prompt that was skipped or that Finish passed. Going forward again works out suggestions afresh.
@@ -130,10 +175,10 @@ A search lists nothing if its different words, spelled out and in small letters,
 A session keeps the context that it was opened with. If a panel or an item goes away meanwhile, drop the session, or ignore an invocation that names it.
 
 ## What's proved
-For any commands, context and inputs (the claims start in proved.stet and session.stet):
-- An invocation has a value for every parameter that its command was registered with, of that parameter's type and within its range, options or check, unless the parameter is optional and was left out. Every item in it is one that the context listed or selected, whatever was suggested. No `:items` argument holds the same item twice. Reading an argument by name gives that parameter's value.
+For any commands, context, last invocation and inputs (the claims start in proved.stet and session.stet):
+- An invocation has a value for every parameter that its command was registered with, of that parameter's type and within its range, options or check, unless the parameter is optional and was left out. Every item in it is one that the context listed or selected, whatever was suggested or repeated. No `:items` argument holds the same item twice. Reading an argument by name gives that parameter's value.
 - It goes to the first panel that offers the command, in the chain that was given when the box opened.
-- What's issued is what was chosen, however a search ordered the rows. The command is the one that was highlighted at Enter or Finish. Each argument is what its prompt had highlighted, marked or typed then, exactly the suggested value if its text was untouched, or else what the selection settled. It's left out just by Skip, by Enter with no text at an optional typed prompt, or by Finish doing one of those. An answer that was stepped back over doesn't count.
+- What Enter, Skip or Finish issues is what was chosen, however a search ordered the rows. The command is the one that was highlighted at Enter or Finish. Each argument is what its prompt had highlighted, marked or typed then, exactly the suggested value if its text was untouched, or else what the selection settled. It's left out just by Skip, by Enter with no text at an optional typed prompt, or by Finish doing one of those. An answer that was stepped back over doesn't count.
 - Each row has the label and detail of what picking it would give, and the view has just the page with the highlighted row, unless its size is 0. The trail has the command and its arguments in order, and the view's `parameter` is the one that the answer will go to.
 - Each of a row's `matched` offsets is the start of a character in its label, and they rise, with none repeated. Which characters they are is only tested.
 - The selection settles an argument just when the table above says so. That argument is never asked for, and an `:item` is never guessed from among several.
@@ -142,16 +187,17 @@ For any commands, context and inputs (the claims start in proved.stet and sessio
 - `:highlight` goes to the row that it names, and Up and Down move by one and wrap around. A change of text highlights the first row, and setting the text to what it already is leaves the rows and the highlight alone.
 - Enter accepts every valid answer, and Skip is accepted just at an optional prompt. Otherwise they set a refusal, which lasts until the next input.
 - Finish first acts as Enter. Then it gives Enter to each prompt that opens with a suggestion, and Skip to each other optional one, and stops with no refusal at the first that's neither.
+- Repeat issues the last invocation's command, and drops none of its arguments. Each is what the selection settles, or else what it was last time, with the same items by kind and id, in the same order. It's refused just in the cases listed above, and then the view changes only in its refusal.
 - Stepping back to a prompt, from however far, shows its text, rows, highlight and marks exactly as they were, untouched or not. One that Finish passed is as it opened.
-- A session issues at most one command, only at Enter, Skip or Finish, and never after Escape.
+- A session issues at most one command, only at Enter, Skip, Finish or Repeat, and never after Escape.
 
 The proofs are checked with Int as the type of actions, and the demo's function as the check for a `:checked_text`. They're about the calls that return, and don't rule out a panic. Indexes into the list of rows are checked at run time, since they come from extra/fuzzy, which claims nothing about them. So are the name and type that you read an argument by.
 
 The rest is only tested:
-- By examples, and against a plain model on 8,000 random sessions: which rows a search keeps, their order and their `matched` offsets, how much Backspace deletes, which refusal is given, the order of suggested marks, and the wording of the trail and of a suggested text. The model takes its scores and offsets from extra/fuzzy, and its text is ASCII apart from ß and ẞ.
+- By examples, and against a plain model on 8,000 random sessions: which rows a search keeps, their order and their `matched` offsets, how much Backspace deletes, which refusal is given, the order of suggested marks, the wording of the trail and of a suggested text, which label a repeated item gets if it's listed twice, and that a last invocation changes nothing that's shown. The model takes its scores and offsets from extra/fuzzy, and its text is ASCII apart from ß and ẞ.
 - On every character that has a case: that a label is found as written, in capitals and in small letters. On random labels: that one with a ß or the like matches, ranks and ties as if it were spelled out, and that nothing past the first 1,000 characters counts.
 - By examples alone: other Unicode in a search, Unicode under Backspace, searches of many words and their limit, lists of 1,000 rows and more, and which commands `Registry.add` refuses. Its check of a range is also tested on random bounds.
 
-test/large.stet runs 10,000 commands, 50 panels and 500,000 items. Opening the box there takes about 40 ms, opening the item prompt 250 ms, and a keystroke up to 20 ms. Finish takes 0.7 s to pass that prompt with every item suggested. It also opens 150,000 commands, pastes megabytes into a search and searches for labels of five million characters, and fails if any step takes 5 s.
+test/large.stet runs 10,000 commands, 50 panels and 500,000 items. Opening the box there takes about 40 ms, opening the item prompt 250 ms, and a keystroke up to 20 ms. Finish takes 0.7 s to pass that prompt with every item suggested, and Repeat about as long to issue them all again. It also opens 150,000 commands, pastes megabytes into a search and searches for labels of five million characters, and fails if any step takes 5 s.
 
 A search takes time for each different word, and for each label that matches them all. At the limit of 10,000 code points, the slowest search of one label that we could contrive takes a third of a second with drawing, so a page of 20 such labels takes 6 s. 2,500 numbers take 1 s among 10,000 short labels that each match them all. Toggling takes time in proportion to the number of marks, so marking 200,000 items one by one takes 1.5 s.
