@@ -175,26 +175,42 @@ A search lists nothing if its different words, spelled out and in small letters,
 A session keeps the context that it was opened with. If a panel or an item goes away meanwhile, drop the session, or ignore an invocation that names it.
 
 ## What's proved
-For any commands, context, last invocation and inputs (the claims start in proved.stet and session.stet):
-- An invocation has a value for every parameter that its command was registered with, of that parameter's type and within its range, options or check, unless the parameter is optional and was left out. Every item in it is one that the context listed or selected, whatever was suggested or repeated. No `:items` argument holds the same item twice. Reading an argument by name gives that parameter's value.
-- It goes to the first panel that offers the command, in the chain that was given when the box opened.
-- What Enter, Skip or Finish issues is what was chosen, however a search ordered the rows. The command is the one that was highlighted at Enter or Finish. Each argument is what its prompt had highlighted, marked or typed then, exactly the suggested value if its text was untouched, or else what the selection settled. It's left out just by Skip, by Enter with no text at an optional typed prompt, or by Finish doing one of those. An answer that was stepped back over doesn't count.
-- Each row has the label and detail of what picking it would give, and the view has just the page with the highlighted row, unless its size is 0. The trail has the command and its arguments in order, and the view's `parameter` is the one that the answer will go to.
-- Each of a row's `matched` offsets is the start of a character in its label, and they rise, with none repeated. Which characters they are is only tested.
-- The selection settles an argument just when the table above says so. That argument is never asked for, and an `:item` is never guessed from among several.
-- A prompt opens with a row for every offered command, option or item. It shows the app's first valid suggestion, or else the registered one if that's valid, and is otherwise blank. Which items are marked is proved, and their order is only tested.
-- After that, only typing changes a prompt's text. Inserting replaces it if it's untouched and otherwise adds to it, and Backspace shortens it. Only `:toggle` changes a mark, on the highlighted row, and it does so just in an `:items` prompt.
-- `:highlight` goes to the row that it names, and Up and Down move by one and wrap around. A change of text highlights the first row, and setting the text to what it already is leaves the rows and the highlight alone.
-- Enter accepts every valid answer, and Skip is accepted just at an optional prompt. Otherwise they set a refusal, which lasts until the next input.
-- Finish first acts as Enter. Then it gives Enter to each prompt that opens with a suggestion, and Skip to each other optional one, and stops with no refusal at the first that's neither.
-- Repeat issues the last invocation's command, and drops none of its arguments. Each is what the selection settles, or else what it was last time, with the same items by kind and id, in the same order. It's refused just in the cases listed above, and then the view changes only in its refusal.
-- Stepping back to a prompt, from however far, shows its text, rows, highlight and marks exactly as they were, untouched or not. One that Finish passed is as it opened.
+These rules are proved for any commands, context, last invocation and inputs, apart from the gaps that follow them. The claims start in proved.stet and session.stet.
+
+**What's issued**
+- No argument is missing, unless it's optional and was left out. Each has its parameter's type, and is within its range, options or check.
+- Every item is one that the context listed or selected, and no argument holds the same item twice.
+- Reading an argument by name gives that parameter's value.
+- A command goes to the nearest panel that offered it when the box opened.
+- Enter, Skip and Finish issue the command that was picked. Each argument is what was highlighted, marked or typed at its prompt, or what the selection settled. An untouched text gives exactly the suggested value. An answer that was stepped back over doesn't count.
+- An optional prompt leaves its argument out just on Skip, on Enter with no text if it's a typed prompt, or when Finish does one of those.
+- The selection settles an argument just when the table under [Arguments](#arguments) says so. That argument is never asked for, and one item is never guessed from among several.
 - A session issues at most one command, only at Enter, Skip, Finish or Repeat, and never after Escape.
 
-The proofs are checked with Int as the type of actions, and the demo's function as the check for a `:checked_text`. They're about the calls that return, and don't rule out a panic. Indexes into the list of rows are checked at run time, since they come from extra/fuzzy, which claims nothing about them. So are the name and type that you read an argument by.
+**What's shown**
+- A prompt opens with a row for every offered command, option or item. It has the app's first valid suggestion, or else the registered one if that's valid, and is otherwise blank.
+- Each row has the label and detail of what picking it would give. Its `matched` offsets rise, and each is the start of a character in its label.
+- The view has the page with the highlighted row, unless the page size is 0. Its `parameter` is the one that the answer will go to.
+- The trail has the command's title, and then an entry for each argument so far, in order.
 
-The rest is only tested:
-- By examples, and against a plain model on 8,000 random sessions: which rows a search keeps, their order and their `matched` offsets, how much Backspace deletes, which refusal is given, the order of suggested marks, the wording of the trail and of a suggested text, which label a repeated item gets if it's listed twice, and that a last invocation changes nothing that's shown. The model takes its scores and offsets from extra/fuzzy, and its text is ASCII apart from ß and ẞ.
+**What inputs do**
+- Only typing changes an open prompt's text. Inserting replaces an untouched text and adds to any other, and Backspace shortens it.
+- Only `:toggle` changes an open prompt's marks. It changes the highlighted row's, and only in an `:items` prompt.
+- `:highlight` goes to the row that it names, and Up and Down move by one and wrap around. A change of text highlights the first row, and setting the text to what it already is leaves the rows and the highlight alone.
+- Enter accepts every valid answer, and Skip is accepted just at an optional prompt. Otherwise they set a refusal, which lasts until the next input.
+- Finish first acts as Enter. Then it accepts each later prompt's suggestion, or else skips the prompt if it's optional. It stops, with no refusal, at the first where it can do neither.
+- Repeat issues the last command again, and changes only the arguments that the selection settles. The other arguments keep their items, by kind and id, in the same order.
+- Repeat is refused just in the cases under [Repeating the last command](#repeating-the-last-command), and then the view changes only in its refusal.
+- Stepping back to a prompt, from however far, shows its text, rows, highlight and marks exactly as they were, untouched or not. One that Finish passed is as it opened.
+
+**What the proofs leave out**
+- Searching is only tested: which rows a text lists, their order, and which characters are `matched`. The proofs say that Enter takes the highlighted row, but not that a search finds the row you wanted.
+- Writing a value as text is only tested. So it isn't proved that a suggested text shows the value that Enter will give, or that the trail shows the texts, numbers and marked items that will be issued. An `:argument` suggestion is read from the trail's text, so it has the same gap.
+- They don't rule out a panic. The row indexes that come from extra/fuzzy are checked at run time, and so are the name and type that you read an argument by.
+- They're checked with Int as the type of actions, and with the demo's function as the check for a `:checked_text`.
+
+## What's only tested
+- By examples, and against a plain model on 8,000 random sessions: searching, the text of the trail and of a suggestion, how much Backspace deletes, which refusal is given, the order of suggested marks, which label a repeated item gets if it's listed twice, and that a last invocation changes nothing that's shown. The model takes its scores and offsets from extra/fuzzy, and its text is ASCII apart from ß and ẞ.
 - On every character that has a case: that a label is found as written, in capitals and in small letters. On random labels: that one with a ß or the like matches, ranks and ties as if it were spelled out, and that nothing past the first 1,000 characters counts.
 - By examples alone: other Unicode in a search, Unicode under Backspace, searches of many words and their limit, lists of 1,000 rows and more, and which commands `Registry.add` refuses. Its check of a range is also tested on random bounds.
 
