@@ -238,3 +238,30 @@ test "the words are counted in code points, spelled out and in small letters" {
   expect found(:item, labels, numbers(2499) + each(" éééé ÉÉÉÉ", " ßß SSSS ẞss")).size == 1
   expect found(:item, labels, numbers(2499) + each(" ééé éé", " ßß s")).size == 0
 }
+
+fn listed(listing: Listing, labels: [Text], text: Str) -> List<Text> {
+  found(listing, labels, text).map(((label, _)) => label)
+}
+
+test "typing a whole title runs that command, and not its opposite" {
+  titles: List<Text> = ["Convert tabs to spaces", "Convert spaces to tabs"]
+  text: Text = each("Convert spaces to tabs", "convert  SPACES to tabs ")
+  expect listed(each(Listing.all), titles, text) == titles.reversed()
+  expect listed(:commands, titles, "convert spaces") == titles
+
+  var session = searching(:commands, titles, text)
+  expect session.handle(:enter)?.action == 1
+}
+
+test "a label that's typed whole comes before one that's only like it" {
+  cases: List<(Text, Text, Text)> = [
+    ("README.md", "README.md", "ReadMe.md"),
+    ("ReadMe.md", "ReadMe.md", "README.md"),
+    ("SETUP", "setup", "setUpAll"),
+    ("RÉSUMÉ.MD", "résumé.md", "resume.md"),
+    ("Maße", "Maße", "Masse"),
+  ]
+
+  (text, first, second) = each(cases)
+  expect listed(each(Listing.all), each([first, second], [second, first]), text) == [first, second]
+}
