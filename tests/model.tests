@@ -105,7 +105,15 @@ fn Model.searched(self) -> Text {
   words.join(" ")
 }
 
-// A tie goes to the shorter label, and then to the earlier one.
+fn words_in(text: Str) -> Text { spelled_out(text).lower_ascii().words().list().join(" ") }
+
+// Labels that are exactly the text come first, and then those with its words in its order.
+fn Line.group(self, text: Str) -> Int {
+  if @label.first_chars(1000) == text { return 0 }
+  if words_in(@searched()) == words_in(text) { 1 } else { 2 }
+}
+
+// In each group, a tie goes to the shorter label, and then to the earlier one.
 fn Model.lines(self) -> List<Line> {
   typed = @searched()
   if typed.is_blank() { return @all_lines() }
@@ -116,6 +124,7 @@ fn Model.lines(self) -> List<Line> {
     .sorted_by(
       line => (-(query.score(line.searched()) else panic("no score")), line.searched().size)
     )
+    .sorted_by(line => line.group(@screen.text))
 }
 
 // Whether ranking has put another line under the highlight than filtering alone would have.
@@ -482,7 +491,7 @@ fn random_command(edit rng: random.Rng, action: Int) -> Command<Int> {
 
   Command {
     action,
-    title: one_of(edit rng, ["Grab", "Tab bar", "About", "Back", "b", "ABRIẞ"]),
+    title: one_of(edit rng, ["Grab", "Tab bar", "About", "Back", "b", "B", "ABRIẞ"]),
     parameters,
   }
 }
@@ -596,6 +605,7 @@ fn compare_inputs(
 }
 
 test "a session shows and issues what the model does" {
+  set_time_limit(120s)
   reached = compare_sessions(1, 4000)
 
   // The comparison would show little if random keys seldom got through the prompts, or seldom

@@ -157,13 +157,26 @@ fn matched_by(query: fuzzy.Query, label: [Spelling]) -> List<Size> {
   offsets
 }
 
-// Expects the rows that extra/fuzzy gives for each label's first 1,000 characters, spelled out.
+fn words_in_any_case(text: [Spelling]) -> List<Text> {
+  unicode.nfd(unicode.fold_full(spelled_out(text))).words().map(word => copy word)
+}
+
+// Lower groups are listed first.
+fn group_of(label: [Spelling], text: [Spelling]) -> Int {
+  if as_given(text).is_blank() { return 2 }
+  if as_given(label) == as_given(text) { return 0 }
+  if words_in_any_case(label) == words_in_any_case(text) { 1 } else { 2 }
+}
+
+// Expects the rows that extra/fuzzy gives for each label's first 1,000 characters, spelled out,
+// with those that were typed whole moved to the top.
 fn expect_search(listing: Listing, labels: [List<Spelling>], text: [Spelling]) {
   var words = List<Text>()
   for word in unicode.lower(spelled_out(text)).words() { words.push_unique(word) }
   query = fuzzy.query(words.join(" "))
   searched = labels.map(label => spelled_out(label.first_items(1000)))
   expected = query.best_match_indexes(searched, labels.size)
+    .sorted_by(at => group_of(labels[at].first_items(1000), text))
     .map(at => (as_given(labels[at]), matched_by(query, labels[at].first_items(1000))))
   expect found(listing, labels.map(label => as_given(label)), as_given(text)) == expected
 }
@@ -264,4 +277,73 @@ test "a label that's typed whole comes before one that's only like it" {
 
   (text, first, second) = each(cases)
   expect listed(each(Listing.all), each([first, second], [second, first]), text) == [first, second]
+}
+
+// Returns up to three of a few words, so that two phrases often differ only in their order, case,
+// accents or spacing.
+fn draw_phrase(edit rng: random.Rng) -> List<Spelling> {
+  words: List<Text> = ["fiß", "FISS", "\u{fb01}ss", "fißI", "é", "É", "e\u{301}", "e"]
+  spaces: List<Text> = ["", " ", " ", " ", "  "]
+  var phrase = ""
+  for _ in 0..=rng.below(3) {
+    phrase.add(words[rng.below(words.size)])
+    phrase.add(spaces[rng.below(spaces.size)])
+  }
+
+  phrase.char_list().map(c => {
+    alphabet().first_where(it => it.written == "{c}")
+      else Spelling { written: "{c}", letters: "{c}" }
+  })
+}
+
+test "exact labels are first, and then those with the same words" (listing: Listing, seed: u64) {
+  var rng = random.new(seed)
+  labels = List.filled_by(40, _ => draw_phrase(edit rng))
+  expect_search(listing, labels, labels[rng.below(labels.size)])
+  expect_search(listing, labels, draw_phrase(edit rng))
+}
+
+// Returns labels that a search for this one is likely to match as well or better.
+fn rivals_of(label: Str) -> List<Text> {
+  words = unicode.words(label)
+  [
+    unicode.upper(label),
+    unicode.lower(label),
+    words.reversed().join(" "),
+    words.join(""),
+    "/{label}",
+  ]
+}
+
+test "whatever a label is, typing it lists it first" (listing: Listing, drawn: Text) {
+  label = drawn.first_chars(999)
+  if unicode.trim(label).is_empty() { return }
+
+  expect listed(listing, rivals_of(label) + [copy label], label).first() == label
+}
+
+test "whatever its letters, typing a label lists it first" {
+  for letter in cased_characters() {
+    label = "a{letter}B {letter}"
+    expect listed(:choices, rivals_of(label) + [label], label).first() == label
+  }
+}
+
+test "any spaces can differ in a whole label, but its words can't be joined or repeated" {
+  labels: List<Text> = ["b a", "ab", "a a b", "\u{3000}A\u{a0}\tB" + " ".repeat(900)]
+  expect listed(:item, labels, each("a b", "\na\u{2003}b")).first() == labels[3]
+  expect listed(:item, labels, "A A B").first() == "a a b"
+}
+
+test "a blank text doesn't move a blank label up" {
+  labels: List<Text> = ["a", " ", ""]
+  expect listed(:item, labels, each("", " ", "\u{a0}")) == labels
+}
+
+test "only the searched part of a label has to be typed whole" {
+  start = "b a" + " ".repeat(997)
+  labels: List<Text> = ["a b", "B A", start + "b"]
+  expect listed(:item, labels, start) == labels.reversed()
+  expect listed(:item, labels, "b a") == [labels[1], labels[2], labels[0]]
+  expect listed(:item, labels, labels[2]) == listed(:item, labels, "b b a")
 }
