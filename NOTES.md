@@ -20,19 +20,22 @@ The ticket for Repeat says that all but the selection "is as it was last time". 
 11. Repeat never asks me anything. It either issues the command or is refused.
 12. Repeat changes no argument but those that my selection settles.
 13. A refused Repeat leaves my text, highlight and marks as they were.
+14. When my text isn't blank, and is exactly a listed label of under 1,000 code points, the first row has that label.
 
 ## Other rules
 - A session never looks at the app again after the box opens, even if a panel closes or an item is deleted.
 - A panel is willing if it offered the command when the box opened. It can't veto a command for its ancestors, so a modal dialog leaves them out of the chain.
 - The selection settles an argument only if the parameter is marked `from_selection` and the selection leaves no choice.
 - A command that no panel in the chain offers isn't listed. An offer of an action that isn't registered is ignored.
-- With nothing typed, rows keep the order they were given in. Otherwise every match is listed, with the best first, and a tie goes to the shorter label and then to the earlier one. The search reads labels only, and ignores case and accents.
+- A text is blank if it's empty or has only Unicode's White_Space characters. A zero-width space isn't one of those.
+- With a blank text, rows keep the order they were given in. Otherwise every match is listed. Within each of README.md's three groups the best is first, and a tie goes to the shorter label and then to the earlier one. The search reads labels only.
+- To have just my words, a label has to break them where I did and repeat those that I repeated, so "set up" isn't "setup". An accent is the same whether it's joined to its letter or written separately, though only one of those is exactly my text.
 - A letter whose capital is several letters counts as those letters, in a label and in the typed text, so a typed ß lists any label with two s's. A label ranks and ties as if it were spelled out in the same case, with ß as ss and ẞ as SS.
 - The Greek iota below counts as ι even when it's written separately (U+0345), since its capital is a letter. A letter whose capital only adds accents, such as ΐ, is left as it is.
 - Only the first 1,000 code points of a label, as it was given, are searched. The rest plays no part in matching, ranking, ties or `matched`. The typed text is never cut.
 - A search lists nothing if its different words, spelled out and in small letters, total more than 10,000 code points. The spaces between them don't count.
 - A row's `matched` offsets are into its label as given. Each is the start of a character, and they rise. A ß is matched if either of its letters is.
-- Any kind of space separates the words of a search. A label has to match them all, in any order, and a word that's typed twice counts once.
+- Any kind of space separates the words of a search. To be listed, a label has to match them all, in any order, and a word that's typed twice counts once.
 - The highlight returns to the first row when the text changes, but not when it's set to what it already was.
 - Up and Down wrap around. Highlighting a row that doesn't exist does nothing.
 - Arguments are asked for in the order of their parameters.

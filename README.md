@@ -165,6 +165,8 @@ If your own text field does the editing, send `:set_text` when it changes, and `
 ## Searching
 Commands, choices and items are all searched by their labels, ignoring case and accents. A letter whose capital is several letters counts as those letters, so "STRASSE" finds "Straße", and "fi" finds the ligature ﬁ.
 
+Labels that are exactly the text are listed first. Next come those with just its words, in its order, that differ only in case or spacing. There ß counts as ss, but an accent is a difference. Then come the other matches, and each group has its best first. Word order counts only for a whole label: "convert spaces to tabs" puts that title above "Convert tabs to spaces", but "convert spaces" doesn't.
+
 Only the first 1,000 characters of a label are searched, counting Unicode code points in the label as you gave it. A word past that isn't found, even if the whole label is pasted. The row, the trail and the invocation still have the whole label, and the typed text is never cut.
 
 A search lists nothing if its different words, spelled out and in small letters, total more than 10,000 code points. The text stays as it was typed.
@@ -211,7 +213,7 @@ These rules are proved for any commands, context, last invocation and inputs, ap
 
 ## What's only tested
 - By examples, and against a plain model on 8,000 random sessions: searching, the text of the trail and of a suggestion, how much Backspace deletes, which refusal is given, the order of suggested marks, which label a repeated item gets if it's listed twice, and that a last invocation changes nothing that's shown. The model takes its scores and offsets from extra/fuzzy, and its text is ASCII apart from ß and ẞ.
-- On every character that has a case: that a label is found as written, in capitals and in small letters. On random labels: that one with a ß or the like matches, ranks and ties as if it were spelled out, and that nothing past the first 1,000 characters counts.
+- On every character that has a case: that a label is found as written, in capitals and in small letters, and is first when typed as written. On random labels: that those typed whole come first, that one with a ß or the like matches, ranks and ties as if it were spelled out, and that nothing past the first 1,000 characters counts.
 - By examples alone: other Unicode in a search, Unicode under Backspace, searches of many words and their limit, lists of 1,000 rows and more, and which commands `Registry.add` refuses. Its check of a range is also tested on random bounds.
 
 test/large.stet runs 10,000 commands, 50 panels and 500,000 items. Opening the box there takes about 40 ms, opening the item prompt 250 ms, and a keystroke up to 20 ms. Finish takes 0.7 s to pass that prompt with every item suggested, and Repeat takes 0.5 s to issue them all again. It also opens 150,000 commands, pastes megabytes into a search and searches for labels of five million characters, and fails if any step takes 5 s.

@@ -76,7 +76,7 @@ internal fn Picker.set_text(edit self, text: Str) {
   // A text field may report the text that it was just given, which mustn't move the highlight.
   if text == @text { return }
 
-  @matches = search(@searched, text)
+  @matches = @whole_labels_first(search(@searched, text), text)
   @highlight = 0
   @text = text
   @is_untouched = false
@@ -188,6 +188,48 @@ fn search(labels: [Text], text: Str) -> List<Size> {
     if matches.is_empty() or is_whole { return matches }
     count *= 2
   }
+}
+
+// Moves up the entries whose labels are exactly the text, and after them those that have its
+// wording. A search alone can't tell these from labels with the same letters in another order.
+fn Picker.whole_labels_first(self, take matches: List<Size>, text: Str) -> List<Size> {
+  if matches.is_empty() or not is_search(text) { return matches }
+
+  // Most labels are too long to have this wording, which is far quicker to find out than theirs.
+  wording = wording_of(spell_out(text))
+  max_letters = unicode.nfd(wording).char_count()
+  var exact = List<Size>(), alike = List<Size>(), rest = List<Size>()
+  rest.reserve(matches.size)
+  for entry in matches {
+    if has_more_letters(@searched[entry], max_letters) {
+      rest.push(entry)
+    } else if @labels[entry].first_chars(max_searched_chars) == text {
+      exact.push(entry)
+    } else if wording_of(@searched[entry]) == wording {
+      alike.push(entry)
+    } else {
+      rest.push(entry)
+    }
+  }
+
+  exact + alike + rest
+}
+
+// Whether the text isn't blank. Unlike `Str.is_blank`, this has the spaces that separate words.
+internal fn is_search(text: Str) -> Bool { text.chars.any(c => not c.is_space()) }
+
+// Returns the words in order, with their accents, but without their case or spacing.
+fn wording_of(text: Str) -> Text { unicode.name_key(unicode.words(text).join(" ")) }
+
+// Whether it has more characters than the limit, not counting spaces.
+fn has_more_letters(text: Str, limit: Size) -> Bool {
+  var count = 0
+  for c in text.chars {
+    if not c.is_space() { count += 1 }
+    if count > limit { return true }
+  }
+
+  false
 }
 
 // Returns each word once, spelled out and in lower case. A capital would make the search respect

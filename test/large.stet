@@ -138,6 +138,19 @@ fn search_at_the_limit(registry: Registry<Int>) {
   }
 }
 
+// Every label has the typed words, so none can be ruled out by its length, and only the last is
+// exact.
+fn type_a_whole_label(registry: Registry<Int>, name: Str) {
+  items = List.filled_by(100_000, n => Item { kind: "file", id: "{n}", label: name })
+    + [Item { kind: "file", id: "last", label: "{name} " }]
+  panel = Panel<Int> { id: "window", title: "Window", offers: [0] }
+  var session = Session.open(registry, Context { focus_chain: [panel], items })
+  _ = session.handle(:enter)
+  send(edit session, "type all of {name} among its namesakes", :insert("{name} "))
+  expect_rows(session, items.size)
+  if session.rows(0, 1)[0].label != "{name} " { panic("the first row is wrong") }
+}
+
 // Every file is suggested, twice over and in reverse, beside as many that aren't listed.
 fn suggest_every_file(registry: Registry<Int>, context: Context<Int>) {
   files = context.items.reversed()
@@ -231,5 +244,7 @@ fn main() {
   paste_into_search(registry, "папка")
   search_for_long_labels(registry)
   search_at_the_limit(registry)
+  type_a_whole_label(registry, "Read me.txt")
+  type_a_whole_label(registry, "Прочти меня.txt")
   open_with_many_commands()
 }
