@@ -59,7 +59,8 @@ test "Ctrl-R repeats the last command, wherever the focus is now" {
 
 test "Ctrl-R deletes the file that's selected now, and never one that's gone" {
   deleted_notes = "\t{ctrl_p}del\r"
-  expect screen_after("{deleted_notes}{ctrl_p}{ctrl_r}").contains("There's nothing to repeat")
+  expect screen_after("{deleted_notes}{ctrl_p}{ctrl_r}")
+    .contains("The last command can't be repeated here")
 
   screen = screen_after("{deleted_notes}\t{ctrl_p}{ctrl_r}")
   expect not screen.contains("plan.md") and screen.contains("budget.csv")

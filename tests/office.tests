@@ -10,6 +10,7 @@ pub const cy = Item { kind: "user", id: "3", label: "Cy" }
 pub const dee = Item { kind: "user", id: "4", label: "Dee" }  // She isn't listed.
 pub const notes = Item { kind: "file", id: "1", label: "notes.md" }
 pub const plan = Item { kind: "file", id: "2", label: "plan.md" }
+pub const budget = Item { kind: "file", id: "3", label: "budget.csv" }
 
 pub fn command(title: Str, parameters: [Parameter]) -> Command<Text> {
   Command { action: title, title, parameters }

@@ -4,7 +4,7 @@ import palette {
   Command, Context, Input, Invocation, Item, Kind, Panel, Parameter, Registry, Selection, Session,
   Suggested, Value, View,
 }
-import ./office { command, notes, plan, press }
+import ./office { ann, bo, budget, command, notes, plan, press }
 
 const draft_values: List<Value> = [:item(notes), :integer(3), :choice("A5"), :text("Draft")]
 const plan_values: List<Value> = [:item(plan), :integer(3), :choice("A5"), :text("Draft")]
@@ -26,10 +26,9 @@ fn close_and_print() -> List<Command<Text>> {
 }
 
 fn window(selected: [Item] = [], text: Str = "") -> Context<Text> {
+  offers: List<Text> = ["Close", "Print", "Go to line", "Zip", "Revert"]
   Context {
-    focus_chain: [
-      Panel { id: "window", title: "Window", offers: ["Close", "Print", "Go to line", "Zip"] },
-    ],
+    focus_chain: [Panel { id: "window", title: "Window", offers }],
     selection: Selection { items: selected, text },
     items: [notes, plan],
   }
@@ -67,11 +66,16 @@ fn the_draft() -> Invocation<Text> {
   ])
 }
 
+const nothing_to_repeat = "There's nothing to repeat"
+const not_here = "The last command can't be repeated here"
+
 // Presses Repeat, which must change nothing but the refusal.
-fn refused(take session: Session<Text>) -> Session<Text> {
+fn refused(take session: Session<Text>, reason: Str = not_here) -> Session<Text> {
   before = session.view(9)
   press(edit session, [:repeat])
-  expect session.is_open and session.view(9) == View { ..before, refusal: :nothing_to_repeat }
+  after = session.view(9)
+  expect session.is_open and after == View { ..before, refusal: after.refusal }
+  expect after.refusal.map(it => "{it}") == reason
   session
 }
 
@@ -112,8 +116,7 @@ test "Repeat ignores suggestions, and leaves out what was left out" {
 test "Repeat is refused with no last invocation" {
   var session = open(none)
   press(edit session, [:down])
-  session = refused(session)
-  expect session.view(9).refusal.map(it => "{it}") == "There's nothing to repeat"
+  session = refused(session, nothing_to_repeat)
   expect session.view(9).highlighted == 1
 
   press(edit session, [:up])
@@ -127,7 +130,7 @@ test "Repeat is refused with no last invocation" {
 test "Repeat is refused at a prompt, and works after stepping back" {
   var session = open(the_draft(), window([plan]))
   press(edit session, [:down, :enter])
-  session = refused(session)
+  session = refused(session, nothing_to_repeat)
   view = session.view(9)
   expect view.parameter?.name == "Copies" and view.text == "1" and view.is_untouched
   expect issue(session, [:insert("7"), :back, :repeat]).values == plan_values
@@ -142,7 +145,45 @@ test "Repeat takes selected text only if it's valid" {
 }
 
 test "Repeat doesn't guess among several selected files" {
-  expect issue(open(the_draft(), window([plan, notes])), [:repeat]).values == draft_values
+  _ = refused(open(the_draft(), window([plan, notes])))
+}
+
+fn revert() -> List<Command<Text>> {
+  [command("Revert", [Parameter { name: "File", kind: :item("file"), from_selection: true }])]
+}
+
+fn three_files(selected: [Item] = []) -> Context<Text> {
+  Context { ..window(selected), items: [notes, plan, budget] }
+}
+
+fn after_reverting_notes(context: Context<Text>) -> Session<Text> {
+  open(issue(open(none, three_files([notes]), revert()), [:enter]), context, revert())
+}
+
+test "Repeat doesn't revert last time's file while other files are selected" {
+  _ = refused(after_reverting_notes(three_files(each([plan, budget], [notes, plan]))))
+  expect issue(after_reverting_notes(three_files([plan, plan])), [:repeat]).item("File") == plan
+  expect issue(after_reverting_notes(three_files([ann, bo])), [:repeat]).item("File") == notes
+}
+
+test "Repeat says whether there's nothing to repeat, or it can't be repeated here" {
+  _ = refused(after_reverting_notes(Context { ..three_files(), focus_chain: [] }))
+  _ = refused(after_reverting_notes(Context { ..three_files(), items: [plan, budget] }))
+  _ = refused(open(none, three_files(), revert()), nothing_to_repeat)
+
+  var session = after_reverting_notes(three_files(each(List<Item>(), [plan, budget])))
+  press(edit session, [:enter])
+  _ = refused(session, nothing_to_repeat)
+}
+
+test "several selected files stop Repeat even if the file was left out, but only if it takes them" {
+  file = Parameter { name: "File", kind: :item("file"), from_selection: true, is_optional: true }
+  optional = [command("Revert", [file])]
+  last = issue(open(none, three_files(), optional), [:finish])
+  _ = refused(open(last, three_files([plan, budget]), optional))
+
+  asked = [command("Revert", [Parameter { ..file, from_selection: false }])]
+  expect issue(open(last, three_files([plan, budget]), asked), [:repeat]).is_left_out("File")
 }
 
 test "Repeat issues nothing once the box is closed" {
@@ -175,8 +216,15 @@ test "Repeat is refused if its file is gone, unless the selection settles anothe
 
 test "a repeated file is as it's listed now" {
   renamed = Item { ..notes, label: "todo.md" }
-  context = each(Context { ..window(), items: [renamed, notes] }, window([plan, renamed]))
+  context = each(Context { ..window(), items: [renamed, notes] }, window([renamed]))
   expect issue(open(the_draft(), context), [:repeat]).item("File") == renamed
+}
+
+test "a repeated file that doesn't take the selection is as it's selected now" {
+  commands = [command("Revert", [Parameter { name: "File", kind: :item("file") }])]
+  last = issue(open(none, window(), commands), [:enter, :enter])
+  renamed = Item { ..notes, label: "todo.md" }
+  expect issue(open(last, window([plan, renamed]), commands), [:repeat]).item("File") == renamed
 }
 
 fn zip() -> List<Command<Text>> {
@@ -203,7 +251,7 @@ test "the selection settles an argument that was left out last time" {
 test "a refused Repeat leaves the text, the highlight and the marks" {
   var session = open(the_draft(), window(), zip() + close_and_print())
   press(edit session, [:enter, :toggle, :insert("md"), :down])
-  expect issue(refused(session), [:enter]).items("Files") == [notes]
+  expect issue(refused(session, nothing_to_repeat), [:enter]).items("Files") == [notes]
 }
 
 // Opens the box with the draft, in an app whose Print now has these parameters.
