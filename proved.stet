@@ -1,6 +1,6 @@
 // The package's rules, stated for whole sessions. This file is only here for its proofs.
 
-import ./arguments { is_drawn_from }
+import ./arguments { Item, Value, is_drawn_from }
 import ./commands { Registry }
 import ./focus { goes_to }
 import ./invocation { Invocation, is_complete }
@@ -97,6 +97,20 @@ pub fn press_repeat(edit session: Session<Int>, page_size: Size) -> Step {
   // It never abandons a command that's being filled in.
   claim if result.before.parameter is not none { result.issued is none }
 
+  // A parameter that takes the selection gets every selected item of its kind. So it never gets
+  // one of several, or another in their place.
+  claim if result.issued is some(issued) {
+    every at, parameter in issued.parameters {
+      every selected in session.context.selection.items {
+        if parameter.from_selection
+            and parameter.kind is :item(kind) | :items(kind)
+            and selected.kind == kind {
+          holds(issued.values[at], selected)
+        }
+      }
+    }
+  }
+
   // Nothing that was typed is lost or replaced, unless the selection may fill its parameter.
   claim if result.issued is some(issued) and session.last is some(last) {
     every at, parameter in issued.parameters {
@@ -110,6 +124,14 @@ pub fn press_repeat(edit session: Session<Int>, page_size: Size) -> Step {
   before = session.view(page_size)
   issued = session.handle(:repeat)
   Step { before, issued, after: session.view(page_size) }
+}
+
+spec fn holds(value: Value, wanted: Item) -> Bool {
+  match value {
+    :item(item) => item.id == wanted.id
+    :items(items) => any item in items { item.id == wanted.id }
+    :text(_) | :integer(_) | :number(_) | :yes_no(_) | :choice(_) | :left_out => false
+  }
 }
 
 // Presses Enter, Skip or Finish, and then takes any inputs, however much further they lead, until
