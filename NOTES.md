@@ -1,10 +1,7 @@
 # Notes
 
 ## Open questions
-The ticket for Repeat says that all but the selection "is as it was last time". It doesn't say what happens if the app has changed since, where that can clash with rules 1 and 2. Are these right?
-- Repeat goes to the panel that would handle the command now, and not to last time's. It's refused if no panel offers the command.
-- It's refused if an argument that it would keep is no longer valid, or holds an item that's neither listed nor selected now. It doesn't drop that item or leave the argument out, as rule 12 forbids that.
-- Those refusals also read "There's nothing to repeat", the only wording that the ticket gives.
+None.
 
 ## Rules that must always hold
 1. A command is never issued with a missing or wrongly typed argument. A required argument is never left out, and no suggestion or Repeat gets an invalid value or an unlisted item into a command.
@@ -21,6 +18,7 @@ The ticket for Repeat says that all but the selection "is as it was last time". 
 12. Repeat changes no argument but those that my selection settles.
 13. A refused Repeat leaves my text, highlight and marks as they were.
 14. When my text isn't blank, and is exactly a listed label of under 1,000 code points, the first row has that label.
+15. Repeat never issues a single item for a parameter that takes the selection, while several of its kind are selected.
 
 ## Other rules
 - A session never looks at the app again after the box opens, even if a panel closes or an item is deleted.
@@ -54,7 +52,7 @@ The ticket for Repeat says that all but the selection "is as it was last time". 
 - Marks survive a change of search, and marked items are issued in the order they were marked. The highlighted row counts only if nothing is marked.
 - Backspace deletes a whole character as a person sees it, such as a flag.
 - Stepping back visits each prompt that was skipped or that Finish passed, but not the arguments that the selection settled. It forgets the prompt that it leaves, so going forward works out suggestions afresh. From the list of commands it does nothing.
-- Repeat takes an argument from the selection even if it was left out last time, or last time's is no longer valid. A selection that doesn't settle it, such as two files for one, keeps last time's.
+- Repeat takes an argument from the selection even if it was left out last time, or last time's is no longer valid. With no item of its kind selected, or a selected text that doesn't fit, it keeps last time's.
 - A repeated item is the same item by kind and id, with the label and detail that it's listed with now.
 - If a command has been registered anew with other parameters, Repeat matches arguments by name. A new parameter counts as left out last time, and Repeat is refused if one of last time's is gone.
 - A refusal is shown until the next input.

@@ -136,8 +136,8 @@ Keep the last invocation that was issued, by Repeat or otherwise, and pass it to
 
 Like any command, it goes to the nearest willing panel in this opening's chain, which may not be last time's. Its items have the labels and details that they're listed with now.
 
-Repeat never asks anything. It's refused with "There's nothing to repeat", and changes nothing else, if:
-- there's no last invocation, or an argument is being asked for
+Repeat never asks anything, and a refusal changes nothing else. It's refused with "There's nothing to repeat" if there's no last invocation, or an argument is being asked for. Otherwise it's refused with "The last command can't be repeated here" if:
+- a parameter takes one item from the selection, and several different ones of its kind are selected, whatever that argument was last time
 - no panel in the chain offers the command now, or it isn't registered
 - an argument that it would keep holds an item that's neither selected nor in the Context's `items`
 - the command's parameters have changed, so that last time's arguments no longer fit them
@@ -202,7 +202,8 @@ These rules are proved for any commands, context, last invocation and inputs, ap
 - Enter accepts every valid answer, and Skip is accepted just at an optional prompt. Otherwise they set a refusal, which lasts until the next input.
 - Finish first acts as Enter. Then it accepts each later prompt's suggestion, or else skips the prompt if it's optional. It stops, with no refusal, at the first where it can do neither.
 - Repeat issues the last command again, and changes only the arguments that the selection settles. The other arguments keep their items, by kind and id, in the same order.
-- Repeat is refused just in the cases under [Repeating the last command](#repeating-the-last-command), and then the view changes only in its refusal.
+- Repeat gives a parameter that takes the selection every selected item of its kind. So it never issues a single item there while several are selected.
+- Repeat is refused just in the cases under [Repeating the last command](#repeating-the-last-command), with the refusal given there, and then nothing else in the view changes.
 - Stepping back to a prompt, from however far, shows its text, rows, highlight and marks exactly as they were, untouched or not. One that Finish passed is as it opened.
 
 **What the proofs leave out**
@@ -212,7 +213,7 @@ These rules are proved for any commands, context, last invocation and inputs, ap
 - They're checked with Int as the type of actions, and with the demo's function as the check for a `:checked_text`.
 
 ## What's only tested
-- By examples, and against a plain model on 8,000 random sessions: searching, the text of the trail and of a suggestion, how much Backspace deletes, which refusal is given, the order of suggested marks, which label a repeated item gets if it's listed twice, and that a last invocation changes nothing that's shown. The model takes its scores and offsets from extra/fuzzy, and its text is ASCII apart from ß and ẞ.
+- By examples, and against a plain model on 8,000 random sessions: searching, the text of the trail and of a suggestion, how much Backspace deletes, which refusal Enter, Skip or Finish gives, the order of suggested marks, which label a repeated item gets if it's listed twice, and that a last invocation changes nothing that's shown. The model takes its scores and offsets from extra/fuzzy, and its text is ASCII apart from ß and ẞ.
 - On every character that has a case: that a label is found as written, in capitals and in small letters, and is first when typed as written. On random labels: that those typed whole come first, that one with a ß or the like matches, ranks and ties as if it were spelled out, and that nothing past the first 1,000 characters counts.
 - By examples alone: other Unicode in a search, Unicode under Backspace, searches of many words and their limit, lists of 1,000 rows and more, and which commands `Registry.add` refuses. Its check of a range is also tested on random bounds.
 

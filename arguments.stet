@@ -108,6 +108,7 @@ pub type Refusal =
   | failed_check(Text)
   | not_optional
   | nothing_to_repeat
+  | cannot_repeat
 
 pub Refusal is Shown {
   fn text(self) -> Text {
@@ -119,6 +120,7 @@ pub Refusal is Shown {
       :failed_check(complaint) => complaint
       :not_optional => "This can't be left out"
       :nothing_to_repeat => "There's nothing to repeat"
+      :cannot_repeat => "The last command can't be repeated here"
     }
   }
 }

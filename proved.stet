@@ -91,7 +91,12 @@ pub fn press_repeat(edit session: Session<Int>, page_size: Size) -> Step {
   // It never asks anything. It closes the box, or changes nothing there but the refusal.
   claim session.is_open == (result.issued is none)
   claim if result.issued is none {
-    identical(result.after, View { ..result.before, refusal: :nothing_to_repeat })
+    identical(result.after, View { ..result.before, refusal: result.after.refusal })
+      and if session.last is none or result.before.parameter is not none {
+        result.after.refusal is some(:nothing_to_repeat)
+      } else {
+        result.after.refusal is some(:cannot_repeat)
+      }
   }
 
   // It never abandons a command that's being filled in.

@@ -44,6 +44,9 @@ internal fn repeat_among<Action: Owned + Key + Copy>(
         and is_drawn_from(value, listed)
     }
 
+    // Last time's argument would pass over the selection, and taking one of it would be a guess.
+    if context.selection.has_several_for(parameter) { return none }
+
     earlier = last.get(parameter.name) else Value.left_out
     value = context.selection.settle(parameter) else carry_over(earlier, parameter, listed)
     draft.supply(try value)

@@ -25,6 +25,7 @@ spec fn is_repeated_as<Action: Owned + Key + Copy>(
 ) -> Bool {
   selection.settles(parameter, value)
     or (selection.leaves_open(parameter)
+      and not selection.has_items_for(parameter)
       and is_same_argument(value, last.get(parameter.name) else Value.left_out))
 }
 
@@ -47,7 +48,8 @@ spec fn is_same_argument(value: Value, earlier: Value) -> Bool {
 
 spec fn is_same_item(a: Item, b: Item) -> Bool { a.kind == b.kind and a.id == b.id }
 
-// Whether each of last time's arguments has a parameter, and each parameter has a valid argument.
+// Whether each of last time's arguments has a parameter, and each parameter has a valid argument
+// that the selection casts no doubt on.
 internal spec fn can_repeat_with<Action: Owned + Key + Copy>(
   parameters: [Parameter],
   last: Invocation<Action>,
@@ -56,7 +58,17 @@ internal spec fn can_repeat_with<Action: Owned + Key + Copy>(
   listed = context.selection.items + context.items
   has_every_name(parameters, last.parameters) and every parameter in parameters {
     if context.selection.leaves_open(parameter) {
-      is_still_valid(last.get(parameter.name) else Value.left_out, parameter, listed)
+      not is_ambiguous(parameter, context.selection)
+        and is_still_valid(last.get(parameter.name) else Value.left_out, parameter, listed)
+    }
+  }
+}
+
+// Whether it takes one item from the selection, which has two different ones of its kind.
+spec fn is_ambiguous(parameter: Parameter, selection: Selection) -> Bool {
+  parameter.from_selection and parameter.kind is :item(kind) and any one in selection.items {
+    any other in selection.items {
+      one.kind == kind and other.kind == kind and one.id != other.id
     }
   }
 }

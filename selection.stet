@@ -20,6 +20,12 @@ internal spec fn Selection.leaves_open(self, parameter: Parameter) -> Bool {
   every value: Value { not @settles(parameter, value) }
 }
 
+internal spec fn Selection.has_items_for(self, parameter: Parameter) -> Bool {
+  parameter.from_selection
+    and parameter.kind is :item(kind) | :items(kind)
+    and any item in @items { item.kind == kind }
+}
+
 // Returns the argument if the selection leaves no doubt about it, or none if it has to be asked
 // for.
 internal fn Selection.settle(self, parameter: Parameter) -> Value? {
@@ -31,13 +37,14 @@ internal fn Selection.settle(self, parameter: Parameter) -> Value? {
     @items.has(chosen) and every item in @items { item.kind != chosen.kind or item.id == chosen.id }
   }
 
+  claim if result is none and @has_items_for(parameter) { @has_several_for(parameter) }
+
   if not parameter.from_selection { return none }
 
   match parameter.kind {
     :item(kind) => {
-      first = try @items.first_where(item => item.kind == kind)
-      if @items.any(item => item.kind == kind and item.id != first.id) { return none }
-      :item(first)
+      if @has_several_for(parameter) { return none }
+      :item(try @items.first_where(item => item.kind == kind))
     }
     :items(kind) => {
       items = distinct_items(@items, kind)
@@ -49,4 +56,12 @@ internal fn Selection.settle(self, parameter: Parameter) -> Value? {
     }
     :yes_no | :choice(_) => none
   }
+}
+
+// Whether the parameter takes one selected item, and several different ones of its kind are
+// selected.
+internal fn Selection.has_several_for(self, parameter: Parameter) -> Bool {
+  :item(kind) = parameter.kind else return false
+  first = @items.first_where(item => item.kind == kind) else return false
+  parameter.from_selection and @items.any(item => item.kind == kind and item.id != first.id)
 }

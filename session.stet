@@ -238,13 +238,17 @@ fn Session.repeat(edit self) -> Invocation<Action>? {
       and @has_repeated(issued)
       and identical(self, Session { ..old self, is_open: false })
   } else {
-    identical(self, Session { ..old self, refusal: :nothing_to_repeat })
+    identical(self, Session { ..old self, refusal: @refusal })
+      and if @prompt.question is :which_command(_) and @last is not none {
+        @refusal is some(:cannot_repeat)
+      } else {
+        @refusal is some(:nothing_to_repeat)
+      }
   }
 
-  if @prompt.question is :which_command(offered)
-      and @last is some(last)
-      and repeat_among(offered, last, @context) is some(issued) {
-    @is_open = false
+  if @prompt.question is :which_command(offered) and @last is some(last) {
+    issued = repeat_among(offered, last, @context)
+    if issued is none { @refusal = :cannot_repeat } else { @is_open = false }
     return issued
   }
 

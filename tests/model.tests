@@ -277,6 +277,12 @@ fn Model.repeated(self) -> Issued? {
 
   var values = List<Value>()
   for at, parameter in parameters {
+    if parameter.from_selection
+        and parameter.kind is :item(kind)
+        and of_kind(@context.selection.items, kind).size > 1 {
+      return none
+    }
+
     kept = @kept_value(parameter, last.values.get(at) else Value.left_out)
     values.push(try (selected_value(parameter, @context.selection) else kept))
   }
@@ -345,7 +351,14 @@ fn Model.handle(edit self, input: Input) -> Issued? {
     :finish => return @finish()
     :repeat => {
       issued = @repeated()
-      if issued is none { @refusal = :nothing_to_repeat } else { @is_open = false }
+      if issued is not none {
+        @is_open = false
+      } else if @last is none or @screen.command is not none {
+        @refusal = :nothing_to_repeat
+      } else {
+        @refusal = :cannot_repeat
+      }
+
       return issued
     }
     :escape => @is_open = false
