@@ -1,0 +1,80 @@
+// Suggested marks that a search hides, as an app sees them.
+
+import palette { Command, Context, Input, Item, Panel, Parameter, Registry, Session, View }
+import ./office { budget, notes, plan, press }
+
+// Returns a session at Archive's prompt for files, just opened.
+fn archiving(suggested: [Item] = [notes]) -> Session<Text> {
+  var registry = Registry<Text>.new()
+  registry.add(office.command("Archive", [
+    Parameter { name: "Files", kind: :items("file"), suggestion: :value(:items(suggested)) },
+    Parameter { name: "Note", kind: :text },
+  ]))
+
+  var session = Session.open(registry, Context<Text> {
+    focus_chain: [Panel { id: "window", title: "Window", offers: ["Archive"] }],
+    items: [notes, plan, budget],
+  })
+
+  press(edit session, [:enter])
+  session
+}
+
+fn expect_refused(edit session: Session<Text>, input: Input) {
+  before = session.view(9)
+  press(edit session, [input])
+  after = session.view(9)
+  expect after == View { ..before, refusal: after.refusal }
+  expect after.refusal.map(it => "{it}") == "Mark a row, or clear the search"
+}
+
+// Presses Enter, and returns the files in the trail.
+fn taken(edit session: Session<Text>) -> Text? {
+  press(edit session, [:enter])
+  session.view(9).trail.get(1)
+}
+
+test "a hidden suggestion isn't taken until a row is marked, which stepping back remembers" {
+  var session = archiving()
+  press(edit session, [:insert("budget")])
+  expect_refused(edit session, :enter)
+  expect_refused(edit session, :finish)
+  expect session.view(9).text == "budget"
+
+  press(edit session, [:toggle])
+  expect taken(edit session) == "notes.md, budget.csv"
+  expect session.view(9).parameter?.name == "Note"
+
+  press(edit session, [:back])
+  expect taken(edit session) == "notes.md, budget.csv"
+}
+
+test "a suggestion is taken while the search shows it" {
+  var session = archiving()
+  press(edit session, [:insert("md")])
+  expect session.view(9).rows.map(row => row.label).sorted() == ["notes.md", "plan.md"]
+  expect taken(edit session) == "notes.md"
+
+  press(edit session, [:back, :set_text("zz")])
+  expect session.view(9).row_count == 0
+  expect_refused(edit session, :enter)
+
+  press(edit session, [:set_text("")])
+  expect taken(edit session) == "notes.md"
+}
+
+test "one hidden suggestion of several is enough, and a toggle with no row marks nothing" {
+  var session = archiving([notes, budget])
+  press(edit session, each([Input.insert("md")], [Input.insert("zz"), :toggle]))
+  expect_refused(edit session, :enter)
+}
+
+test "marks that were toggled count while hidden, even if they end as they were suggested" {
+  var session = archiving()
+  press(edit session, [:toggle, :toggle, :insert("budget")])
+  expect taken(edit session) == "notes.md"
+
+  // Going forward again opens the prompt afresh.
+  press(edit session, [:back, :back, :enter, :insert("budget")])
+  expect_refused(edit session, :enter)
+}
