@@ -1,6 +1,7 @@
 // Suggested marks that a search hides, as an app sees them.
 
 import palette { Command, Context, Input, Item, Panel, Parameter, Registry, Session, View }
+import random
 import ./office { budget, notes, plan, press }
 
 // Returns a session at Archive's prompt for files, just opened.
@@ -77,4 +78,39 @@ test "marks that were toggled count while hidden, even if they end as they were 
   // Going forward again opens the prompt afresh.
   press(edit session, [:back, :back, :enter, :insert("budget")])
   expect_refused(edit session, :enter)
+}
+
+fn random_input(edit rng: random.Rng) -> Input {
+  texts: List<Text> = ["", " ", "md", "n", "plan", "budget", "zz"]
+  text = texts[rng.below(texts.size)]
+  inputs: List<Input> = [
+    :insert(text),
+    :set_text(text),
+    :set_text(text),
+    :down,
+    :toggle,
+    :enter,
+    :enter,
+    :finish,
+  ]
+  inputs[rng.below(inputs.size)]
+}
+
+test "until I toggle a row, only files that are listed are taken" (seed: u64) {
+  var rng = random.new(seed), has_toggled = false
+  suggested = [notes, plan, budget].filter(_ => rng.below(2) == 0)
+  var session = archiving(suggested)
+  for _ in 0..30 {
+    input = random_input(edit rng)
+    rows = session.view(9).rows
+    if input is :toggle and not rows.is_empty() { has_toggled = true }
+
+    press(edit session, [input])
+    if session.view(9).parameter?.name == "Files" { continue }
+
+    files = office.issued(session, [:insert("Old"), :enter])[0]
+    expect files is :items(items)
+      and (has_toggled or items.all(item => rows.any(row => row.label == item.label)))
+    press(edit session, [:back])
+  }
 }
