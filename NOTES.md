@@ -50,6 +50,7 @@ None.
 - A command stays listed even if there are no items for one of its prompts. Enter is refused there.
 - Items with the same kind and id count as one, and the first is kept.
 - Marks survive a change of search, and marked items are issued in the order they were marked. The highlighted row counts only if nothing is marked.
+- Toggling a row off and on again counts as having marked one, but a toggle with no rows listed doesn't. A suggested mark that matches the search counts even if it's on another page.
 - Backspace deletes a whole character as a person sees it, such as a flag.
 - Stepping back visits each prompt that was skipped or that Finish passed, but not the arguments that the selection settled. It forgets the prompt that it leaves, so going forward works out suggestions afresh. From the list of commands it does nothing.
 - Repeat takes an argument from the selection even if it was left out last time, or last time's is no longer valid. With no item of its kind selected, or a selected text that doesn't fit, it keeps last time's.

@@ -96,6 +96,8 @@ The Context's `suggestions` outrank the registered ones. A suggestion that's emp
 
 Inserting replaces an untouched text, and Backspace deletes just its last character. After either, or being set to something else, it's ordinary text.
 
+Until a row has been marked or unmarked at an `:items` prompt, Enter and Finish are refused with "Mark a row, or clear the search" whenever a suggested mark doesn't match the search. After that, every mark counts, listed or not. Stepping back to the prompt remembers which it is.
+
 An `is_optional` argument is left out by `:skip`, or by Enter at a typed prompt with no text. The trail shows "(none)", and its value is `:left_out`. Ask `is_left_out(name)` first, since reading a left-out argument as a text or any other type panics.
 
 ## Repeating the last command
@@ -199,6 +201,7 @@ These rules are proved for any commands, context, last invocation and inputs, ap
 - Only typing changes an open prompt's text. Inserting replaces an untouched text and adds to any other, and Backspace shortens it.
 - Only `:toggle` changes an open prompt's marks. It changes the highlighted row's, and only in an `:items` prompt.
 - `:highlight` goes to the row that it names, and Up and Down move by one and wrap around. A change of text highlights the first row, and setting the text to what it already is leaves the rows and the highlight alone.
+- Until a row is toggled, suggested marks aren't a valid answer while any of them has no row.
 - Enter accepts every valid answer, and Skip is accepted just at an optional prompt. Otherwise they set a refusal, which lasts until the next input.
 - Finish first acts as Enter. Then it accepts each later prompt's suggestion, or else skips the prompt if it's optional. It stops, with no refusal, at the first where it can do neither.
 - Repeat issues the last command again, and changes only the arguments that the selection settles. The other arguments keep their items, by kind and id, in the same order.

@@ -105,6 +105,7 @@ pub type Refusal =
   | needs_integer(Int, Int)
   | needs_number(F64, F64)
   | needs_row
+  | hidden_suggestion
   | failed_check(Text)
   | not_optional
   | nothing_to_repeat
@@ -117,6 +118,7 @@ pub Refusal is Shown {
       :needs_integer(low, high) => "Type a whole number from {low} to {high}"
       :needs_number(low, high) => "Type a number from {low} to {high}"
       :needs_row => "There's nothing to pick"
+      :hidden_suggestion => "Mark a row, or clear the search"
       :failed_check(complaint) => complaint
       :not_optional => "This can't be left out"
       :nothing_to_repeat => "There's nothing to repeat"

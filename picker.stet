@@ -33,6 +33,8 @@ internal type Picker {
   pub readonly is_untouched: Bool = false,
   pub readonly marked: List<Size> = [],  // Entries, in the order they were marked.
   marked_set: Set<Size> = Set(),         // The same, so that drawing a row needn't search them.
+  // Whether the marks are a suggestion, and no row has been marked or unmarked since.
+  pub readonly are_marks_suggested: Bool = false,
 }
   claim @matches.is_empty() or @highlight < @matches.size
   claim @marked.all_distinct(entry => entry)
@@ -57,7 +59,12 @@ internal fn Picker.new(take entries: List<(Text, Text)>) -> Picker {
 
 // Whether nothing is typed or marked, and every entry has a row, with the first one highlighted.
 internal spec fn Picker.is_blank(self) -> Bool {
-  @text == "" and not @is_untouched and @marked.size == 0 and @highlight == 0 and @is_unfiltered()
+  @text == ""
+    and not @is_untouched
+    and @marked.size == 0
+    and not @are_marks_suggested
+    and @highlight == 0
+    and @is_unfiltered()
 }
 
 internal spec fn Picker.is_unfiltered(self) -> Bool {
@@ -111,11 +118,31 @@ internal fn Picker.move_to(edit self, row: Int) {
   if 0 <= row < @matches.size { @highlight = row }
 }
 
-internal fn Picker.set_marks(edit self, take entries: List<Size>) {
+internal fn Picker.suggest_marks(edit self, take entries: List<Size>) {
   proved require entries.all_distinct(entry => entry)
 
   @marked_set = Set.of(entries)
   @marked = entries
+  @are_marks_suggested = true
+}
+
+internal spec fn Picker.lists_every_mark(self) -> Bool {
+  every entry in @marked { @matches.has(entry) }
+}
+
+internal fn Picker.hides_suggested_mark(self) -> Bool {
+  claim result == (@are_marks_suggested and not @lists_every_mark())
+
+  if not @are_marks_suggested { return false }
+
+  var has_row = List.filled(@labels.size, false)
+  for row, entry in @matches {
+    invariant every at, is_listed in has_row { is_listed == @matches[..row].has(at) }
+
+    has_row[entry] = true
+  }
+
+  @marked.any(entry => not has_row[entry])
 }
 
 internal fn Picker.toggle_mark(edit self) {
@@ -129,6 +156,7 @@ internal fn Picker.toggle_mark(edit self) {
   }
 
   entry = @highlighted_entry() else return
+  @are_marks_suggested = false
   if @marked.find(entry) is some(at) {
     _ = @marked.remove(at)
     _ = @marked_set.swap_remove(entry)

@@ -89,10 +89,11 @@ internal fn Prompt.for_argument(
   match preset {
     some(:typed(value)) => picker.suggest_text(value.label())
     some(:highlighted(entry)) => picker.move_to(entry)
-    some(:marked(entries)) => picker.set_marks(entries)
+    some(:marked(entries)) => picker.suggest_marks(entries)
     none => {}
   }
 
+  prove every entry in picker.marked { picker.matches.get(entry) == entry }
   Prompt { question: :next_argument(draft, options), preset, picker }
 }
 
@@ -216,6 +217,7 @@ fn Prompt.read_value(self, parameter: Parameter, options: [Value]) -> Value fail
     :text | :checked_text(_) | :integer(_, _) | :number(_, _) => parameter.kind.parse(@picker.text)
     :yes_no | :choice(_) | :item(_) => options[picked_entry(@picker)]
     :items(_) if @picker.marked.is_empty() => options[picked_entry(@picker)]
+    :items(_) if @picker.hides_suggested_mark() => fail :hidden_suggestion
     :items(_) => :items(@picker.marked.map(entry => sole_item(options[entry])))
   }
 }

@@ -31,6 +31,7 @@ internal spec fn Prompt.is_as_opened(self, context: Context<Action>) -> Bool {
     and @picker.is_untouched == (@preset is some(:typed(_)))
     and (if @picker.is_untouched { @shows_suggested_text() } else { @picker.text == "" })
     and @picker.highlight == (if @preset is some(:highlighted(entry)) { entry } else { 0 })
+    and @picker.are_marks_suggested == (@preset is some(:marked(_)))
     and if @preset is some(:marked(entries)) {
       @picker.marked == entries
     } else {
@@ -166,6 +167,7 @@ internal spec fn Prompt.chooses(self, value: Value) -> Bool {
       reads_as(@picker.text, parameter.kind, value)
     }
     :items(_) if @picker.marked.size > 0 => value is :items(items)
+      and @has_acceptable_marks()
       and items.size == @picker.marked.size
       and every at, entry in @picker.marked {
         options.get(entry) is some(:items([item])) and item == items[at]
@@ -177,7 +179,12 @@ internal spec fn Prompt.chooses(self, value: Value) -> Bool {
   }
 }
 
-// Whether a row is highlighted, or some are marked, or the text is valid.
+// Whether the person has taken the marks over, or else the search lists them all.
+spec fn Prompt.has_acceptable_marks(self) -> Bool {
+  not @picker.are_marks_suggested or @picker.lists_every_mark()
+}
+
+// Whether a row is highlighted, or the marks are acceptable, or the text is valid.
 internal spec fn Prompt.has_answer(self) -> Bool {
   if @question is :which_command(_) {
     @picker.matches.size > 0
@@ -192,7 +199,7 @@ internal spec fn Prompt.is_ready(self) -> Bool {
   if parameter.kind.is_typed() {
     @picker.is_untouched and @shows_suggested_text()
   } else {
-    @picker.matches.size > 0
+    @picker.matches.size > 0 and @has_acceptable_marks()
   }
 }
 

@@ -154,7 +154,8 @@ spec fn is_edited_by(input: Input, before: Picker, after: Picker) -> Bool {
   same_search = after.text == before.text
     and after.is_untouched == before.is_untouched
     and after.matches == before.matches
-  same_marks = after.marked == before.marked
+  same_marks =
+    after.marked == before.marked and after.are_marks_suggested == before.are_marks_suggested
   count = before.matches.size
 
   // An app's text field reports the text that stepping back restored, which mustn't undo that.
@@ -177,10 +178,14 @@ spec fn is_edited_by(input: Input, before: Picker, after: Picker) -> Bool {
     :down => same_rows and (count == 0 or after.highlight == (before.highlight + 1) % count)
     :highlight(row) => same_rows
       and after.highlight == if 0 <= row < count { row } else { before.highlight }
-    :toggle => same_search and after.highlight == before.highlight and every entry: Size {
-      before.matches.get(before.highlight) == entry
-        or after.marked.has(entry) == before.marked.has(entry)
-    }
+    :toggle => same_search
+      and after.highlight == before.highlight
+      and after.are_marks_suggested
+        == (before.are_marks_suggested and after.marked == before.marked)
+      and every entry: Size {
+        before.matches.get(before.highlight) == entry
+          or after.marked.has(entry) == before.marked.has(entry)
+      }
     :back | :enter | :skip | :finish | :repeat | :escape => identical(after, before)
   }
 }

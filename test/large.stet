@@ -166,6 +166,11 @@ fn suggest_every_file(registry: Registry<Int>, context: Context<Int>) {
     if not session.rows(0, file_count).all(row => row.is_marked) { panic("a mark is missing") }
   })
 
+  send(edit session, "hide most of the marks", :insert("7"))
+  send(edit session, "be refused", :enter)
+  if session.view(0).refusal != :hidden_suggestion { panic("the refusal is wrong") }
+
+  send(edit session, "clear the search", :backspace)
   send(edit session, "unmark the first file", :toggle)
   send(edit session, "accept the rest", :enter)
   send(edit session, "type a note on those", :insert("done"))

@@ -1,6 +1,8 @@
 // Suggested marks that a search hides, as an app sees them.
 
-import palette { Command, Context, Input, Item, Panel, Parameter, Registry, Session, View }
+import palette {
+  Command, Context, Input, Item, Panel, Parameter, Registry, Session, Suggested, View,
+}
 import random
 import ./office { budget, notes, plan, press }
 
@@ -8,13 +10,14 @@ import ./office { budget, notes, plan, press }
 fn archiving(suggested: [Item] = [notes]) -> Session<Text> {
   var registry = Registry<Text>.new()
   registry.add(office.command("Archive", [
-    Parameter { name: "Files", kind: :items("file"), suggestion: :value(:items(suggested)) },
+    Parameter { name: "Files", kind: :items("file") },
     Parameter { name: "Note", kind: :text },
   ]))
 
   var session = Session.open(registry, Context<Text> {
     focus_chain: [Panel { id: "window", title: "Window", offers: ["Archive"] }],
     items: [notes, plan, budget],
+    suggestions: [Suggested { action: "Archive", parameter: "Files", value: :items(suggested) }],
   })
 
   press(edit session, [:enter])

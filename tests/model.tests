@@ -18,6 +18,7 @@ type Screen {
   has_suggestion: Bool = false,
   row: Int = 0,
   marked: List<Item> = [],
+  has_toggled: Bool = false,
 }
 
 type Pick = command(Size) | value(Value) | one_of_several(Item)
@@ -165,6 +166,10 @@ fn Model.enter(edit self) -> Issued? {
       and is_typed(asked.kind)
       and @screen.text == "" {
     next.values.push(:left_out)
+  } else if not @screen.has_toggled
+      and @screen.marked.any(item => @lines().all(line => line.pick != :one_of_several(item))) {
+    @refusal = :hidden_suggestion
+    return none
   } else if not @screen.marked.is_empty() {
     next.values.push(:items(@screen.marked))
   } else if @lines().get(@screen.row) is some(line) {
@@ -340,6 +345,7 @@ fn Model.handle(edit self, input: Input) -> Issued? {
     :down => @screen.row = if @screen.row == last { 0 } else { @screen.row + 1 }
     :highlight(row) => if lines.get(row) is not none { @screen.row = row }
     :toggle => if lines.get(@screen.row)?.pick is some(:one_of_several(item)) {
+      @screen.has_toggled = true
       if @screen.marked.has(item) {
         @screen.marked.retain(other => other != item)
       } else {
@@ -555,6 +561,7 @@ type Reached {
   long_invocations: Int = 0,  // Those with three arguments.
   reordered_picks: Int = 0,
   suggested_marks: Int = 0,
+  hidden_suggestions: Int = 0,
   passing_finishes: Int = 0,  // Those that passed a prompt.
   repeats: Int = 0,           // Those that issued arguments.
 }
@@ -609,6 +616,7 @@ fn compare_inputs(
     expect session.view(page_size) == model.view(page_size)
     if issued?.values.size == 3 { reached.long_invocations += 1 }
     if session.depth() > depth and model.screen.marked.size > 0 { reached.suggested_marks += 1 }
+    if model.refusal == :hidden_suggestion { reached.hidden_suggestions += 1 }
     if session.depth() > depth + 1 { reached.passing_finishes += 1 }
     if input is :repeat and issued is some(it) and it.values.size > 0 { reached.repeats += 1 }
     outcome = issued else outcome
@@ -625,7 +633,7 @@ test "a session shows and issues what the model does" {
   // picked a row that a search had moved.
   expect reached.long_invocations >= 100 and reached.reordered_picks >= 100
   expect reached.suggested_marks >= 100 and reached.passing_finishes >= 100
-  expect reached.repeats >= 100
+  expect reached.repeats >= 100 and reached.hidden_suggestions >= 20
 }
 
 // This one gets new sessions from `stet test --for`.
