@@ -146,3 +146,28 @@ test "stepping back doesn't mark again what was unmarked" {
   tell = command("Tell", [users, Parameter { name: "Note", kind: :text }])
   expect lines(after(tell, [:enter, :toggle, :up, :enter, :back])) == ["Ann", "*Bo", ">Cy"]
 }
+
+test "a stray key doesn't turn a suggested No into Yes" {
+  overwrite = Parameter { name: "Overwrite", kind: :yes_no, suggestion: :value(:yes_no(false)) }
+  cases: List<(List<Input>, Bool)> = [
+    ([:insert(" ")], false),
+    ([:insert("n"), :backspace], false),
+    ([:insert("y"), :set_text(" ")], false),
+    ([:up, :insert(" ")], true),
+    ([:insert("y")], true),
+  ]
+
+  (inputs, is_yes) = each(cases)
+  session = after(command("Export", [overwrite]), [:enter])
+  expect issued(session, inputs + [Input.enter]) == [:yes_no(is_yes)]
+}
+
+test "spaces of any kind leave the highlight, and clearing a search goes back to the suggestion" {
+  space: Text = each(" ", "\t", "\u{a0}", "\u{3000}")
+  var session = after(new_ticket(), [:enter, :insert("Jam"), :enter, :down])
+  press(edit session, [:insert(space), :insert(space), :backspace])
+  expect lines(session) == ["Urgent", "High", "Normal", ">Low"]
+
+  press(edit session, [:insert("g"), :down, :enter, :back, :backspace])
+  expect lines(session) == ["Urgent", "High", ">Normal", "Low"]
+}
