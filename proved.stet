@@ -167,3 +167,19 @@ pub fn view_on_return(
 
   if session.depth() == depth { session.view(page_size) } else { none }
 }
+
+// Inserts, replaces and deletes any text at a list that has just opened, and ignores other inputs.
+// Returns the text that's left.
+pub fn text_after_typing(edit session: Session<Int>, inputs: [Input]) -> Text {
+  proved require session.is_open and session.is_at_new_list()
+
+  // Typing that's deleted again, or is only spaces, never changes what Enter takes.
+  claim if result.chars.all(c => c.is_space()) { session.has_same_answer(old session) }
+
+  for input in inputs {
+    is_deleting = input is :backspace and not session.view(0).text.is_empty()
+    if is_deleting or input is :insert(_) | :set_text(_) { _ = session.handle(input) }
+  }
+
+  session.view(0).text
+}

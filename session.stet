@@ -345,6 +345,25 @@ internal spec fn Session.remembers(self, before: Session<Action>) -> Bool {
   at <= @earlier.size and identical((@earlier + [@prompt])[at], before.prompt)
 }
 
+// Whether it's at a list, with nothing done there since that opened.
+internal spec fn Session.is_at_new_list(self) -> Bool {
+  if @prompt.parameter() is some(parameter) {
+    not parameter.kind.is_typed() and @prompt.is_as_opened(@context)
+  } else {
+    @prompt.picker.is_blank()
+  }
+}
+
+// Whether it's at the same prompt as `before`, and has the same answer there.
+internal spec fn Session.has_same_answer(self, before: Session<Action>) -> Bool {
+  identical(@earlier, before.earlier)
+    and identical(@prompt.question, before.prompt.question)
+    and @prompt.picker.matches == before.prompt.picker.matches
+    and @prompt.picker.highlight == before.prompt.picker.highlight
+    and @prompt.picker.marked == before.prompt.picker.marked
+    and @prompt.picker.are_marks_suggested == before.prompt.picker.are_marks_suggested
+}
+
 // Whether this is what became of `before` when it was given the reply, whether or not it was
 // refused.
 spec fn Session.has_replied(
