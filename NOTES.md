@@ -19,6 +19,7 @@ None.
 13. A refused Repeat leaves my text, highlight and marks as they were.
 14. When my text isn't blank, and is exactly a listed label of under 1,000 code points, the first row has that label.
 15. Repeat never issues a single item for a parameter that takes the selection, while several of its kind are selected.
+16. At a list that has just opened, typing something and deleting it again never changes what Enter takes.
 
 ## Other rules
 - A session never looks at the app again after the box opens, even if a panel closes or an item is deleted.
@@ -34,7 +35,7 @@ None.
 - A search lists nothing if its different words, spelled out and in small letters, total more than 10,000 code points. The spaces between them don't count.
 - A row's `matched` offsets are into its label as given. Each is the start of a character, and they rise. A ß is matched if either of its letters is.
 - Any kind of space separates the words of a search. To be listed, a label has to match them all, in any order, and a word that's typed twice counts once.
-- The highlight returns to the first row when the text changes, but not when it's set to what it already was.
+- Clearing a search at a prompt that I've stepped back to highlights the row that it first opened with, and not the one that I left it on.
 - Up and Down wrap around. Highlighting a row that doesn't exist does nothing.
 - Arguments are asked for in the order of their parameters.
 - Skip leaves out an optional argument, whatever is typed or marked. So does Enter at an optional typed prompt with no text, even if its check would accept that. A text of spaces isn't "no text".

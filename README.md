@@ -169,6 +169,8 @@ Commands, choices and items are all searched by their labels, ignoring case and 
 
 Labels that are exactly the text are listed first. Next come those with just its words, in its order, that differ only in case or spacing. There ß counts as ss, but an accent is a difference. Then come the other matches, and each group has its best first. Word order counts only for a whole label: "convert spaces to tabs" puts that title above "Convert tabs to spaces", but "convert spaces" doesn't.
 
+A text is blank if it's empty or only spaces, of any kind, and then every row is listed in its usual order. A change from one blank text to another leaves the highlight where it is, and one from a search to a blank text highlights the row that the prompt opened with. Any other change highlights the first row.
+
 Only the first 1,000 characters of a label are searched, counting Unicode code points in the label as you gave it. A word past that isn't found, even if the whole label is pasted. The row, the trail and the invocation still have the whole label, and the typed text is never cut.
 
 A search lists nothing if its different words, spelled out and in small letters, total more than 10,000 code points. The text stays as it was typed.
@@ -200,7 +202,8 @@ These rules are proved for any commands, context, last invocation and inputs, ap
 **What inputs do**
 - Only typing changes an open prompt's text. Inserting replaces an untouched text and adds to any other, and Backspace shortens it.
 - Only `:toggle` changes an open prompt's marks. It changes the highlighted row's, and only in an `:items` prompt.
-- `:highlight` goes to the row that it names, and Up and Down move by one and wrap around. A change of text highlights the first row, and setting the text to what it already is leaves the rows and the highlight alone.
+- `:highlight` goes to the row that it names, and Up and Down move by one and wrap around. Setting the text to what it already is leaves the rows and the highlight alone, and so does a change from one blank text to another. Clearing a search lists every row, and highlights the one that the prompt opened with. Any other change highlights the first row.
+- At a list that has just opened, typing something and deleting it again never changes what Enter takes. Nor does typing only spaces.
 - Until a row is toggled, suggested marks aren't a valid answer while any of them has no row.
 - Enter accepts every valid answer, and Skip is accepted just at an optional prompt. Otherwise they set a refusal, which lasts until the next input.
 - Finish first acts as Enter. Then it accepts each later prompt's suggestion, or else skips the prompt if it's optional. It stops, with no refusal, at the first where it can do neither.

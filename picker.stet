@@ -28,6 +28,7 @@ internal type Picker {
   searched: List<Text>,  // What a search sees of each label, so that no keystroke works that out.
   pub readonly matches: List<Size>,  // The entry in each row.
   pub readonly highlight: Size = 0,
+  pub readonly opening_row: Size = 0,  // Where the highlight goes when a search is cleared.
   pub readonly text: Text = "",
   // Whether the text is a suggestion that typing replaces.
   pub readonly is_untouched: Bool = false,
@@ -37,6 +38,7 @@ internal type Picker {
   pub readonly are_marks_suggested: Bool = false,
 }
   claim @matches.is_empty() or @highlight < @matches.size
+  claim @opening_row == 0 or @opening_row < @labels.size
   claim @marked.all_distinct(entry => entry)
   claim every entry: Size { @marked_set.has(entry) == @marked.has(entry) }
 
@@ -64,6 +66,7 @@ internal spec fn Picker.is_blank(self) -> Bool {
     and @marked.size == 0
     and not @are_marks_suggested
     and @highlight == 0
+    and @opening_row == 0
     and @is_unfiltered()
 }
 
@@ -83,8 +86,14 @@ internal fn Picker.set_text(edit self, text: Str) {
   // A text field may report the text that it was just given, which mustn't move the highlight.
   if text == @text { return }
 
-  @matches = @whole_labels_first(search(@searched, text), text)
-  @highlight = 0
+  if is_search(text) {
+    @matches = @whole_labels_first(search(@searched, text), text)
+    @highlight = 0
+  } else if is_search(@text) {
+    @matches = List.filled_by(@labels.size, entry => entry)
+    @highlight = @opening_row
+  }
+
   @text = text
   @is_untouched = false
 }
@@ -92,6 +101,13 @@ internal fn Picker.set_text(edit self, text: Str) {
 internal fn Picker.suggest_text(edit self, text: Str) {
   @text = text  // A typed prompt has no rows to search.
   @is_untouched = true
+}
+
+internal fn Picker.suggest_row(edit self, row: Size) {
+  proved require row < @labels.size and row < @matches.size
+
+  @highlight = row
+  @opening_row = row
 }
 
 // Adds to the end of the text, or replaces one that's untouched.
@@ -221,7 +237,7 @@ fn search(labels: [Text], text: Str) -> List<Size> {
 // Moves up the entries whose labels are exactly the text, and after them those that have its
 // wording. A search alone can't tell these from labels with the same letters in another order.
 fn Picker.whole_labels_first(self, take matches: List<Size>, text: Str) -> List<Size> {
-  if matches.is_empty() or not is_search(text) { return matches }
+  if matches.is_empty() { return matches }
 
   // Most labels are too long to have this wording, which is far quicker to find out than theirs.
   wording = wording_of(spell_out(text))

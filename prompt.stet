@@ -88,7 +88,7 @@ internal fn Prompt.for_argument(
   var picker = Picker.new(options.map(option => (option.label(), option.detail())))
   match preset {
     some(:typed(value)) => picker.suggest_text(value.label())
-    some(:highlighted(entry)) => picker.move_to(entry)
+    some(:highlighted(entry)) => picker.suggest_row(entry)
     some(:marked(entries)) => picker.suggest_marks(entries)
     none => {}
   }

@@ -31,6 +31,7 @@ internal spec fn Prompt.is_as_opened(self, context: Context<Action>) -> Bool {
     and @picker.is_untouched == (@preset is some(:typed(_)))
     and (if @picker.is_untouched { @shows_suggested_text() } else { @picker.text == "" })
     and @picker.highlight == (if @preset is some(:highlighted(entry)) { entry } else { 0 })
+    and @picker.opening_row == @picker.highlight
     and @picker.are_marks_suggested == (@preset is some(:marked(_)))
     and if @preset is some(:marked(entries)) {
       @picker.marked == entries

@@ -177,6 +177,9 @@ pub fn text_after_typing(edit session: Session<Int>, inputs: [Input]) -> Text {
   claim if result.chars.all(c => c.is_space()) { session.has_same_answer(old session) }
 
   for input in inputs {
+    invariant session.is_open and session.is_still_at(old session)
+    invariant session.is_searching() or session.has_same_answer(old session)
+
     is_deleting = input is :backspace and not session.view(0).text.is_empty()
     if is_deleting or input is :insert(_) | :set_text(_) { _ = session.handle(input) }
   }

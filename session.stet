@@ -4,7 +4,7 @@ import ./arguments { Refusal, Value, is_drawn_from }
 import ./commands { Parameter, Registry }
 import ./focus { goes_to }
 import ./invocation { Invocation, is_complete }
-import ./picker { Picker, Row }
+import ./picker { Picker, Row, is_search }
 import ./prompt { Context, Prompt, Reply, was_chosen }
 import ./repeat { can_repeat_with, is_repeat_of, repeat_among }
 
@@ -95,6 +95,7 @@ pub fn Session.handle(edit self, input: Input) -> Invocation<Action>? {
     identical(@earlier, old @earlier)
       and identical(@prompt.question, (old @prompt).question)
       and identical(@prompt.preset, (old @prompt).preset)
+      and @prompt.picker.opening_row == (old @prompt).picker.opening_row
   }
 
   // Enter and Skip take one step, and Finish goes on until it needs an answer.
@@ -162,7 +163,7 @@ spec fn is_edited_by(input: Input, before: Picker, after: Picker) -> Bool {
   is_retyped = if after.text == before.text {
     identical(after, before)
   } else {
-    same_marks and after.highlight == 0 and not after.is_untouched
+    same_marks and is_searched_anew(before, after) and not after.is_untouched
   }
 
   same_rows = same_search and same_marks
@@ -187,6 +188,17 @@ spec fn is_edited_by(input: Input, before: Picker, after: Picker) -> Bool {
           or after.marked.has(entry) == before.marked.has(entry)
       }
     :back | :enter | :skip | :finish | :repeat | :escape => identical(after, before)
+  }
+}
+
+// Whether the highlight is where a change of text puts it. A blank text filters nothing.
+spec fn is_searched_anew(before: Picker, after: Picker) -> Bool {
+  if is_search(after.text) {
+    after.highlight == 0
+  } else if is_search(before.text) {
+    after.is_unfiltered() and after.highlight == before.opening_row
+  } else {
+    after.matches == before.matches and after.highlight == before.highlight
   }
 }
 
@@ -354,15 +366,24 @@ internal spec fn Session.is_at_new_list(self) -> Bool {
   }
 }
 
-// Whether it's at the same prompt as `before`, and has the same answer there.
-internal spec fn Session.has_same_answer(self, before: Session<Action>) -> Bool {
+// Whether it's at the same prompt as `before`, with the same marks and the same row to return to.
+internal spec fn Session.is_still_at(self, before: Session<Action>) -> Bool {
   identical(@earlier, before.earlier)
     and identical(@prompt.question, before.prompt.question)
-    and @prompt.picker.matches == before.prompt.picker.matches
-    and @prompt.picker.highlight == before.prompt.picker.highlight
+    and @prompt.picker.labels.size == before.prompt.picker.labels.size
+    and @prompt.picker.opening_row == before.prompt.picker.opening_row
     and @prompt.picker.marked == before.prompt.picker.marked
     and @prompt.picker.are_marks_suggested == before.prompt.picker.are_marks_suggested
 }
+
+// Whether it also has the same rows and highlight, which is all that Enter looks at in a list.
+internal spec fn Session.has_same_answer(self, before: Session<Action>) -> Bool {
+  @is_still_at(before)
+    and @prompt.picker.matches == before.prompt.picker.matches
+    and @prompt.picker.highlight == before.prompt.picker.highlight
+}
+
+internal spec fn Session.is_searching(self) -> Bool { is_search(@prompt.picker.text) }
 
 // Whether this is what became of `before` when it was given the reply, whether or not it was
 // refused.

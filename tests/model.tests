@@ -17,6 +17,7 @@ type Screen {
   is_untouched: Bool = false,
   has_suggestion: Bool = false,
   row: Int = 0,
+  opening_row: Int = 0,
   marked: List<Item> = [],
   has_toggled: Bool = false,
 }
@@ -244,7 +245,7 @@ fn Model.suggest(edit self, parameter: Parameter) -> Bool {
     for row, line in @all_lines() {
       :value(listed) = line.pick else continue
       if listed == value or (listed is :item(a) and value is :item(b) and is_same_thing(a, b)) {
-        @screen.row = row
+        @screen = Screen { ..@screen, row, opening_row: row }
         return true
       }
     }
@@ -319,9 +320,15 @@ fn Model.listing_of(self, item: Item, kind: Str) -> Item? {
 }
 
 fn Model.retype(edit self, take text: Text) {
-  if text != @screen.text {
-    @screen = Screen { ..@screen, text, is_untouched: false, row: 0 }
+  if text == @screen.text { return }
+
+  row = match (@screen.text.is_blank(), text.is_blank()) {
+    (true, true) => @screen.row
+    (false, true) => @screen.opening_row
+    (_, false) => 0
   }
+
+  @screen = Screen { ..@screen, text, is_untouched: false, row }
 }
 
 fn Model.handle(edit self, input: Input) -> Issued? {
