@@ -3,11 +3,16 @@ const ctrl_n = "\u{e}"
 const ctrl_f = "\u{6}"
 const ctrl_r = "\u{12}"
 const backspace = "\u{7f}"
+const down = "\u{1b}[B"
+
+fn App.frame(edit self, edit screen: ui.Session) -> tui.Frame {
+  screen.render((edit provider) => with ui.View = edit provider { @view() })
+}
 
 fn screen_after(keys: Str) -> Text {
   var app = App { commands: editor.registry() }, screen = ui.Session.new((60, 20))
   screen.send_keys(keys)
-  screen.render((edit provider) => with ui.View = edit provider { app.view() }).text()
+  app.frame(edit screen).text()
 }
 
 test "Find goes to whichever panel has the focus" {
@@ -64,4 +69,21 @@ test "Ctrl-R deletes the file that's selected now, and never one that's gone" {
 
   screen = screen_after("{deleted_notes}\t{ctrl_p}{ctrl_r}")
   expect not screen.contains("plan.md") and screen.contains("budget.csv")
+}
+
+test "a short terminal shows the search, the highlighted command and a refusal" {
+  (first_rows, rows) = each((14, 14), (8, 8), (17, 17), (24, 8))
+  var app = App { commands: editor.registry() }, screen = ui.Session.new((80, first_rows))
+  screen.send_keys("\t{ctrl_p}{down}{down}")
+  _ = app.frame(edit screen)
+  screen.resize((80, rows))
+  before = app.frame(edit screen)
+  screen.send_keys(ctrl_r)
+  after = app.frame(edit screen)
+
+  for frame in [before, after] {
+    expect frame.text().contains("Search:") and ui.highlighted_text(frame).contains("Delete files")
+  }
+
+  expect after.text().contains("There's nothing to repeat")
 }
