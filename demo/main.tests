@@ -1,3 +1,5 @@
+import random
+
 const ctrl_p = "\u{10}"
 const ctrl_n = "\u{e}"
 const ctrl_f = "\u{6}"
@@ -86,4 +88,42 @@ test "a short terminal shows the search, the highlighted command and a refusal" 
   }
 
   expect after.text().contains("There's nothing to repeat")
+}
+
+// Returns the screen's words in order, without the borders, so that a wrapped line reads as one.
+fn words_on(frame: tui.Frame) -> Text { frame.text().replace("│", " ").words().list().join(" ") }
+
+test "in 8 rows or more, the box shows where I type, the highlight and any refusal" (seed: u64) {
+  keys: List<Text> = [
+    ctrl_p,
+    ctrl_p,
+    ctrl_n,
+    ctrl_f,
+    ctrl_r,
+    down,
+    down,
+    backspace,
+    "\r",
+    "\t",
+    "e",
+  ]
+  var rng = random.new(seed)
+  var app = App { commands: editor.registry() }, screen = ui.Session.new((80, 24))
+  for _ in 0..40 {
+    match rng.below(10) {
+      0..=2 => screen.resize((20 + rng.below(70), 8 + rng.below(16)))
+      3 => screen.send_event(:paste("line\n".repeat(rng.below(9))))
+      else => screen.send_keys(keys[rng.below(keys.size)])
+    }
+
+    frame = app.frame(edit screen)
+    view = app.box?.view(1) else continue
+    expect frame.text().contains("│{view.parameter?.name else "Search"}: ")
+    if view.refusal is some(refusal) { expect words_on(frame).contains("{refusal}") }
+
+    // A file may have been given a name that's too wide, or has a line break.
+    if view.rows is [row] {
+      expect ui.highlighted_text(frame).contains(row.label.first_chars(4).replace("\n", "?"))
+    }
+  }
 }
