@@ -41,7 +41,7 @@ Close (Editor)
 window: notes.md -> todo.md
 ```
 
-demo/ has the box in a terminal, with real keys and drawing. Build it with `stet build demo/main.stet -o tmp/demo`, run tmp/demo, and press Ctrl-P. Its Print command has suggestions and an optional argument. Ctrl-F is Finish, Ctrl-N is Skip, and Ctrl-R is Repeat.
+demo/ has the box in a terminal, with real keys and drawing. Build it with `stet build demo/main.stet -o tmp/demo`, run tmp/demo, and press Ctrl-P. Its Print command has suggestions and an optional argument. Ctrl-F is Finish, Ctrl-N is Skip, and Ctrl-R is Repeat. In a terminal of 8 rows or more, the open box shows the line that you type on, the highlighted row and any refusal, and the editor behind it gives way. A refusal wraps, and all of it fits in 20 columns.
 
 ## Arguments
 | Kind | The person | Read it with | With `from_selection`, it's settled by |
@@ -221,6 +221,7 @@ These rules are proved for any commands, context, last invocation and inputs, ap
 ## What's only tested
 - By examples, and against a plain model on 8,000 random sessions: searching, the text of the trail and of a suggestion, how much Backspace deletes, which refusal Enter, Skip or Finish gives, the order of suggested marks, which label a repeated item gets if it's listed twice, and that a last invocation changes nothing that's shown. The model takes its scores and offsets from extra/fuzzy, and its text is ASCII apart from ß and ẞ.
 - On every character that has a case: that a label is found as written, in capitals and in small letters, and is first when typed as written. On random labels: that those typed whole come first, that one with a ß or the like matches, ranks and ties as if it were spelled out, and that nothing past the first 1,000 characters counts.
+- On random keys and terminal sizes: that the demo's box shows the line that you type on, the highlighted row and any refusal.
 - By examples alone: other Unicode in a search, Unicode under Backspace, searches of many words and their limit, lists of 1,000 rows and more, and which commands `Registry.add` refuses. Its check of a range is also tested on random bounds.
 
 test/large.stet runs 10,000 commands, 50 panels and 500,000 items. Opening the box there takes about 40 ms, opening the item prompt 250 ms, and a keystroke up to 20 ms. Finish takes 0.7 s to pass that prompt with every item suggested, and Repeat takes 0.5 s to issue them all again. It also opens 150,000 commands, pastes megabytes into a search and searches for labels of five million characters, and fails if any step takes 5 s.

@@ -6,9 +6,13 @@ import terminal
 import unicode
 import extra/term_ui as ui
 import extra/tui { Run, Style }
+import unicode/wrapping
 import ./editor { Action, Editor }
 
-const page_size = 8
+const max_page_size = 8
+
+// The box's two borders, the line that's typed on, and the keys below it.
+const fixed_rows = 4
 
 type App {
   commands: Registry<Action>,
@@ -49,12 +53,12 @@ fn App.send_to_box(edit self, event: tui.Event) -> Bool {
 
 fn App.view(edit self) {
   ui.intercept_keys(event => @send_to_box(event))
-  draw_editor(@editor)
   if @box is some(session) {
-    draw_box(session.view(page_size))
+    ui.with_size((columns, rows) => draw_editor_and_box(@editor, session, columns, rows))
     return
   }
 
+  draw_editor(@editor)
   if ui.is_pressed(:char('p'), mods: :ctrl, help: "commands") {
     @box = Session.open(@commands, @editor.context(), @last)
   }
@@ -75,7 +79,24 @@ fn draw_editor(state: Editor) {
   ui.label(state.status)
 }
 
-fn draw_box(view: View) {
+// The box gets its room first, since Enter acts on what's in it, and the editor gets what's left.
+fn draw_editor_and_box(state: Editor, session: Session<Action>, columns: Size, rows: Size) {
+  refusal = refusal_lines(session.view(0), columns - 2)
+
+  // A line is kept for a refusal, so that the page doesn't shift when one appears.
+  page_size = (rows - fixed_rows - max(refusal.size, 1)).clamp(1, max_page_size)
+  view = session.view(page_size)
+  editor_rows = max(rows - fixed_rows - view.rows.size - refusal.size, 0)
+  ui.column(height: :at_most(editor_rows), () => draw_editor(state))
+  draw_box(view, refusal)
+}
+
+fn refusal_lines(view: View, columns: Int) -> List<Text> {
+  refusal = view.refusal else return []
+  wrapping.at_spaces("{refusal}", F64(columns), word => F64(unicode.display_width(word)))
+}
+
+fn draw_box(view: View, refusal: [Text]) {
   title = if view.trail.is_empty() { "Commands" } else { view.trail.join(" › ") }
   ui.panel(title, () => {
     ui.styled_text(
@@ -88,7 +109,7 @@ fn draw_box(view: View) {
     )
 
     for row in view.rows { ui.styled_text(runs_of(row), wraps: false) }
-    if view.refusal is some(refusal) { ui.label("{refusal}", Style { bold: true }) }
+    for line in refusal { ui.label(line, Style { bold: true }) }
   })
 
   skip = if view.parameter?.is_optional == true { "  Ctrl-N leave out" } else { "" }
