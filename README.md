@@ -224,6 +224,6 @@ These rules are proved for any commands, context, last invocation and inputs, ap
 - On random keys and terminal sizes: that the demo's box shows the line that you type on, the highlighted row and any refusal.
 - By examples alone: other Unicode in a search, Unicode under Backspace, searches of many words and their limit, lists of 1,000 rows and more, and which commands `Registry.add` refuses. Its check of a range is also tested on random bounds.
 
-test/large.stet runs 10,000 commands, 50 panels and 500,000 items. Opening the box there takes about 40 ms, opening the item prompt 250 ms, and a keystroke up to 20 ms. Finish takes 0.7 s to pass that prompt with every item suggested, and Repeat takes 0.5 s to issue them all again. It also opens 150,000 commands, pastes megabytes into a search and searches for labels of five million characters, and fails if any step takes 5 s.
+test/large.stet runs 10,000 commands, 50 panels and 500,000 items. Opening the box there takes about 40 ms, opening the item prompt 250 ms, and a keystroke up to 30 ms. Finish takes 0.7 s to pass that prompt with every item suggested, and Repeat takes 0.5 s to issue them all again. It also opens 150,000 commands, types a label that 100,000 items share, pastes megabytes into a search and searches for labels of five million characters, and fails if any step takes 5 s.
 
 A search takes time for each different word, and for each label that matches them all. At the limit of 10,000 code points, the slowest search of one label that we could contrive takes a third of a second with drawing, so a page of 20 such labels takes 6 s. 2,500 numbers take 1 s among 10,000 short labels that each match them all. Toggling takes time in proportion to the number of marks, so marking 200,000 items one by one takes 1.5 s.
