@@ -44,6 +44,10 @@ internal fn repeat_among<Action: Owned + Key + Copy>(
         and is_drawn_from(value, listed)
     }
 
+    invariant every at in 0..draft.values.size {
+      can_supply(draft.command.parameters[at], last, context)
+    }
+
     // Last time's argument would pass over the selection, and taking one of it would be a guess.
     if context.selection.has_several_for(parameter) { return none }
 

@@ -48,20 +48,26 @@ spec fn is_same_argument(value: Value, earlier: Value) -> Bool {
 
 spec fn is_same_item(a: Item, b: Item) -> Bool { a.kind == b.kind and a.id == b.id }
 
-// Whether each of last time's arguments has a parameter, and each parameter has a valid argument
-// that the selection casts no doubt on.
+// Whether each of last time's arguments has a parameter, and each parameter has a valid argument.
 internal spec fn can_repeat_with<Action: Owned + Key + Copy>(
   parameters: [Parameter],
   last: Invocation<Action>,
   context: Context<Action>,
 ) -> Bool {
-  listed = context.selection.items + context.items
-  has_every_name(parameters, last.parameters) and every parameter in parameters {
-    if context.selection.leaves_open(parameter) {
-      not is_ambiguous(parameter, context.selection)
-        and is_still_valid(last.get(parameter.name) else Value.left_out, parameter, listed)
-    }
-  }
+  has_every_name(parameters, last.parameters)
+    and every parameter in parameters { can_supply(parameter, last, context) }
+}
+
+// Whether the selection settles it, or else casts no doubt on last time's, which is still valid.
+spec fn can_supply<Action: Owned + Key + Copy>(
+  parameter: Parameter,
+  last: Invocation<Action>,
+  context: Context<Action>,
+) -> Bool {
+  earlier = last.get(parameter.name) else Value.left_out
+  not context.selection.leaves_open(parameter)
+    or (not is_ambiguous(parameter, context.selection)
+      and is_still_valid(earlier, parameter, context.selection.items + context.items))
 }
 
 // Whether it takes one item from the selection, which has two different ones of its kind.
