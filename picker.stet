@@ -239,7 +239,7 @@ fn search(labels: [Text], text: Str) -> List<Size> {
 fn Picker.whole_labels_first(self, take matches: List<Size>, text: Str) -> List<Size> {
   if matches.is_empty() { return matches }
 
-  // Most labels are too long to have this wording, which is far quicker to find out than theirs.
+  // Most labels are too long to have this wording, and counting is far quicker than folding case.
   wording = wording_of(spell_out(text))
   max_letters = unicode.nfd(wording).char_count()
   var exact = List<Size>(), alike = List<Size>(), rest = List<Size>()
@@ -259,7 +259,8 @@ fn Picker.whole_labels_first(self, take matches: List<Size>, text: Str) -> List<
   exact + alike + rest
 }
 
-// Whether the text isn't blank. Unlike `Str.is_blank`, this has the spaces that separate words.
+// Whether the text has a word in it. `Str.is_blank` would also pass over zero-width characters,
+// which a search looks for.
 internal fn is_search(text: Str) -> Bool { text.chars.any(c => not c.is_space()) }
 
 // Returns the words in order, with their accents, but without their case or spacing.

@@ -39,6 +39,8 @@ internal fn repeat_among<Action: Owned + Key + Copy>(
   listed = context.selection.items + context.items
   while draft.pending() is some(parameter) {
     decreases draft.command.parameters.size - draft.values.size
+
+    // Each argument so far is the selection's or last time's, and has no unlisted item.
     invariant every at, value in draft.values {
       is_repeated_as(value, draft.command.parameters[at], last, context.selection)
         and is_drawn_from(value, listed)
