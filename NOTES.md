@@ -27,7 +27,7 @@ None.
 - The selection settles an argument only if the parameter is marked `from_selection` and the selection leaves no choice.
 - A command that no panel in the chain offers isn't listed. An offer of an action that isn't registered is ignored.
 - A text is blank if it's empty or has only Unicode's White_Space characters. A zero-width space isn't one of those.
-- With a blank text, rows keep the order they were given in. Otherwise every match is listed. Within each of README.md's three groups the best is first, and a tie goes to the shorter label and then to the earlier one. The search reads labels only.
+- With a blank text, rows keep the order they were given in. Otherwise every match is listed. Within each of README.md's three groups the best is first, and a tie goes to the label with fewer bytes in UTF-8, and then to the earlier one. The search reads labels only.
 - To have just my words, a label has to break them where I did and repeat those that I repeated, so "set up" isn't "setup". An accent is the same whether it's joined to its letter or written separately, though only one of those is exactly my text.
 - A letter whose capital is several letters counts as those letters, in a label and in the typed text, so a typed ß lists any label with two s's. A label ranks and ties as if it were spelled out in the same case, with ß as ss and ẞ as SS.
 - The Greek iota below counts as ι even when it's written separately (U+0345), since its capital is a letter. A letter whose capital only adds accents, such as ΐ, is left as it is.
