@@ -1,35 +1,20 @@
 // Suggested marks that a search hides, as an app sees them.
 
-import palette {
-  Command, Context, Input, Item, Panel, Parameter, Registry, Session, Suggested, View,
-}
+import palette { Input, Item, Parameter, Session }
 import random
-import ./office { budget, notes, plan, press }
+import ./helpers { App, expect_refused, issue, press }
+import ./office { budget, command, notes, plan }
+
+const mark_or_clear = "Mark a row, or clear the search"
+
+const archive = command("Archive", [
+  Parameter { name: "Files", kind: :items("file") },
+  Parameter { name: "Note", kind: :text },
+])
 
 // Returns a session at Archive's prompt for files, just opened.
-fn archiving(suggested: [Item] = [notes]) -> Session<Text> {
-  var registry = Registry<Text>.new()
-  registry.add(office.command("Archive", [
-    Parameter { name: "Files", kind: :items("file") },
-    Parameter { name: "Note", kind: :text },
-  ]))
-
-  var session = Session.open(registry, Context<Text> {
-    focus_chain: [Panel { id: "window", title: "Window", offers: ["Archive"] }],
-    items: [notes, plan, budget],
-    suggestions: [Suggested { action: "Archive", parameter: "Files", value: :items(suggested) }],
-  })
-
-  press(edit session, [:enter])
-  session
-}
-
-fn expect_refused(edit session: Session<Text>, input: Input) {
-  before = session.view(9)
-  press(edit session, [input])
-  after = session.view(9)
-  expect after == View { ..before, refusal: after.refusal }
-  expect after.refusal.map(it => "{it}") == "Mark a row, or clear the search"
+fn archiving(files: [Item] = [notes]) -> Session<Text> {
+  App { commands: [archive], suggested: [("Files", :items(files))] }.after([:enter])
 }
 
 // Presses Enter, and returns the files in the trail.
@@ -41,8 +26,8 @@ fn taken(edit session: Session<Text>) -> Text? {
 test "a hidden suggestion isn't taken until a row is marked, which stepping back remembers" {
   var session = archiving()
   press(edit session, [:insert("budget")])
-  expect_refused(edit session, :enter)
-  expect_refused(edit session, :finish)
+  expect_refused(edit session, :enter, mark_or_clear)
+  expect_refused(edit session, :finish, mark_or_clear)
   expect session.view(9).text == "budget"
 
   press(edit session, [:toggle])
@@ -61,7 +46,7 @@ test "a suggestion is taken while the search shows it" {
 
   press(edit session, [:back, :set_text("zz")])
   expect session.view(9).row_count == 0
-  expect_refused(edit session, :enter)
+  expect_refused(edit session, :enter, mark_or_clear)
 
   press(edit session, [:set_text("")])
   expect taken(edit session) == "notes.md"
@@ -70,7 +55,7 @@ test "a suggestion is taken while the search shows it" {
 test "one hidden suggestion of several is enough, and a toggle with no row marks nothing" {
   var session = archiving([notes, budget])
   press(edit session, each([Input.insert("md")], [Input.insert("zz"), :toggle]))
-  expect_refused(edit session, :enter)
+  expect_refused(edit session, :enter, mark_or_clear)
 }
 
 test "marks that were toggled count while hidden, even if they end as they were suggested" {
@@ -80,7 +65,7 @@ test "marks that were toggled count while hidden, even if they end as they were 
 
   // Going forward again opens the prompt afresh.
   press(edit session, [:back, :back, :enter, :insert("budget")])
-  expect_refused(edit session, :enter)
+  expect_refused(edit session, :enter, mark_or_clear)
 }
 
 fn random_input(edit rng: random.Rng) -> Input {
@@ -111,7 +96,7 @@ test "until I toggle a row, only files that are listed are taken" (seed: u64) {
     press(edit session, [input])
     if session.view(9).parameter?.name == "Files" { continue }
 
-    files = office.issued(session, [:insert("Old"), :enter])[0]
+    files = issue(session, [:insert("Old"), :enter]).values[0]
     expect files is :items(items)
       and (has_toggled or items.all(item => rows.any(row => row.label == item.label)))
     press(edit session, [:back])

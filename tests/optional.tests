@@ -1,15 +1,16 @@
 // Arguments that may be left out, as an app sees them.
 
 import palette { Input, Parameter, Session }
-import ./office { after, ann, bo, command, issued, new_ticket, press }
+import ./helpers { App, issue, press }
+import ./office { accept_anything, ann, bo, command, new_ticket }
 
 fn at_assignee() -> Session<Text> {
-  after(new_ticket(), [:enter, :insert("Jam"), :enter, :enter])
+  App { commands: [new_ticket] }.after([:enter, :insert("Jam"), :enter, :enter])
 }
 
 test "Skip is refused among the commands and at a required prompt, and changes nothing" {
   inputs: List<Input> = [:enter, :insert("Jam"), :enter, :down]
-  var session = after(new_ticket(), inputs[..each(0..=4)])
+  var session = App { commands: [new_ticket] }.after(inputs[..each(0..=4)])
   before = session.view(9)
   press(edit session, [:skip])
   expect session.view(9) == palette.View { ..before, refusal: :not_optional }
@@ -33,29 +34,29 @@ test "an optional prompt still refuses a bad answer, and stepping back shows wha
 }
 
 test "Skip leaves an argument out, whatever is highlighted, typed or marked" {
-  values = issued(at_assignee(), [:down, :skip, :insert("7"), :skip, :toggle, :skip])
+  values = issue(at_assignee(), [:down, :skip, :insert("7"), :skip, :toggle, :skip]).values
   expect values[2..] == [:left_out, :left_out, :left_out]
 }
 
 test "Enter at an optional list takes the highlighted row" {
-  values = issued(at_assignee(), [:enter, :insert("7"), :enter, :down, :enter])
+  values = issue(at_assignee(), [:enter, :insert("7"), :enter, :down, :enter]).values
   expect values[2..] == [:item(ann), :integer(7), :items([bo])]
 }
 
-fn accept_anything(_text: Str) -> Text? { none }
-
 test "a left-out argument is told from every text" {
   note = Parameter { name: "Note", kind: :checked_text(accept_anything), is_optional: true }
-  var blank = after(command("Save", [note]), [:enter])
+  app = App { commands: [command("Save", [note])] }
+  var blank = app.after([:enter])
   expect (try blank.handle(:enter)).is_left_out("Note")
 
   text: Text = each(" ", "(none)")
-  var typed = after(command("Save", [note]), [:enter, :insert(text)])
+  var typed = app.after([:enter, :insert(text)])
   saved = try typed.handle(:enter)
   expect not saved.is_left_out("Note") and saved.text("Note") == text
 }
 
 test "the selection settles an optional argument" {
   user = Parameter { name: "User", kind: :item("user"), from_selection: true, is_optional: true }
-  expect issued(after(command("Greet", [user]), [], [bo]), [:enter]) == [:item(bo)]
+  app = App { commands: [command("Greet", [user])], selected: [bo] }
+  expect issue(app.open(), [:enter]).values == [:item(bo)]
 }

@@ -4,7 +4,8 @@ import palette {
   Command, Context, Input, Invocation, Item, Kind, Panel, Parameter, Registry, Selection, Session,
   Suggested, Value, View,
 }
-import ./office { ann, bo, budget, command, notes, plan, press }
+import ./helpers { press }
+import ./office { ann, bo, budget, command, notes, plan }
 
 const draft_values: List<Value> = [:item(notes), :integer(3), :choice("A5"), :text("Draft")]
 const plan_values: List<Value> = [:item(plan), :integer(3), :choice("A5"), :text("Draft")]
