@@ -1,87 +1,48 @@
 // Repeat, as an app sees it.
 
-import palette {
-  Command, Context, Input, Invocation, Item, Kind, Panel, Parameter, Registry, Selection, Session,
-  Suggested, Value, View,
-}
-import ./helpers { press }
+import palette { Input, Invocation, Item, Kind, Panel, Parameter, Value }
+import ./helpers { App, expect_refused, issue, press }
 import ./office { ann, bo, budget, command, notes, plan }
-
-const draft_values: List<Value> = [:item(notes), :integer(3), :choice("A5"), :text("Draft")]
-const plan_values: List<Value> = [:item(plan), :integer(3), :choice("A5"), :text("Draft")]
-
-fn close_and_print() -> List<Command<Text>> {
-  [
-    command("Close", []),
-    command("Print", [
-      Parameter { name: "File", kind: :item("file"), from_selection: true },
-      Parameter { name: "Copies", kind: :integer(1, 99), suggestion: :value(:integer(1)) },
-      Parameter {
-        name: "Paper",
-        kind: :choice(["A3", "A4", "A5"]),
-        suggestion: :value(:choice("A4")),
-      },
-      Parameter { name: "Footer", kind: :text, is_optional: true },
-    ]),
-  ]
-}
-
-fn window(selected: [Item] = [], text: Str = "") -> Context<Text> {
-  offers: List<Text> = ["Close", "Print", "Go to line", "Zip", "Revert"]
-  Context {
-    focus_chain: [Panel { id: "window", title: "Window", offers }],
-    selection: Selection { items: selected, text },
-    items: [notes, plan],
-  }
-}
-
-fn open(
-  last: Invocation<Text>?,
-  context: Context<Text> = window(),
-  commands: List<Command<Text>> = close_and_print(),
-) -> Session<Text> {
-  var registry = Registry<Text>.new()
-  for it in commands { registry.add(it) }
-  Session.open(registry, context, last)
-}
-
-// Returns what the last of these inputs issues.
-fn issue(take session: Session<Text>, inputs: [Input]) -> Invocation<Text> {
-  press(edit session, inputs[..inputs.size - 1])
-  issued = session.handle(inputs[inputs.size - 1]) else panic("nothing was issued")
-  expect not session.is_open
-  issued
-}
-
-fn the_draft() -> Invocation<Text> {
-  issue(open(none), [
-    :down,
-    :enter,
-    :enter,
-    :insert("3"),
-    :enter,
-    :down,
-    :enter,
-    :insert("Draft"),
-    :enter,
-  ])
-}
 
 const nothing_to_repeat = "There's nothing to repeat"
 const not_here = "The last command can't be repeated here"
 
-// Presses Repeat, which must change nothing but the refusal.
-fn refused(take session: Session<Text>, reason: Str = not_here) -> Session<Text> {
-  before = session.view(9)
-  press(edit session, [:repeat])
-  after = session.view(9)
-  expect session.is_open and after == View { ..before, refusal: after.refusal }
-  expect after.refusal.map(it => "{it}") == reason
-  session
+const draft_values: List<Value> = [:item(notes), :integer(3), :choice("A5"), :text("Draft")]
+const plan_values: List<Value> = [:item(plan), :integer(3), :choice("A5"), :text("Draft")]
+
+const file = Parameter { name: "File", kind: :item("file"), from_selection: true }
+const close = command("Close", [])
+
+const print_file = command("Print", [
+  file,
+  Parameter { name: "Copies", kind: :integer(1, 99), suggestion: :value(:integer(1)) },
+  Parameter { name: "Paper", kind: :choice(["A3", "A4", "A5"]), suggestion: :value(:choice("A4")) },
+  Parameter { name: "Footer", kind: :text, is_optional: true },
+])
+
+const zip = command("Zip", [
+  Parameter { name: "Files", kind: :items("file"), from_selection: true, is_optional: true },
+])
+
+const printing = App { commands: [close, print_file] }
+
+fn the_draft() -> Invocation<Text> {
+  at_paper = printing.after([:down, :enter, :enter, :insert("3"), :enter])
+  issue(at_paper, [:down, :enter, :insert("Draft"), :enter])
+}
+
+fn after_the_draft() -> App { App { ..printing, last: the_draft() } }
+
+// Opens the box, and returns what Repeat issues.
+fn repeated(app: App) -> Invocation<Text> { issue(app.open(), [:repeat]) }
+
+fn expect_not_here(app: App) {
+  var session = app.open()
+  expect_refused(edit session, :repeat, not_here)
 }
 
 test "Repeat issues the last invocation again, and closes the box" {
-  session = open(the_draft())
+  session = after_the_draft().open()
   expect session.view(9).rows.map(row => row.label) == ["Close", "Print"]
   expect session.view(9).highlighted == 0
 
@@ -90,34 +51,28 @@ test "Repeat issues the last invocation again, and closes the box" {
 }
 
 test "Repeat takes the selected file, and can be repeated in turn" {
-  issued = issue(open(the_draft(), window([plan])), [:repeat])
+  issued = repeated(App { ..after_the_draft(), selected: [plan] })
   expect issued.values == plan_values
-  expect issue(open(issued), [:repeat]).values == plan_values
+  expect repeated(App { ..printing, last: issued }).values == plan_values
 }
 
 test "Repeat works when the search lists nothing" {
-  var session = open(the_draft())
-  press(edit session, [:insert("zz")])
+  session = after_the_draft().after([:insert("zz")])
   expect session.view(9).row_count == 0
   expect issue(session, [:repeat]) == the_draft()
 }
 
 test "Repeat ignores suggestions, and leaves out what was left out" {
-  last = issue(open(none, window([notes])), [:down, :finish])
+  last = issue(App { ..printing, selected: [notes] }.open(), [:down, :finish])
   expect last.values == [:item(notes), :integer(1), :choice("A4"), :left_out]
 
-  suggestions: List<Suggested<Text>> = [
-    Suggested { action: "Print", parameter: "Copies", value: :integer(4) },
-    Suggested { action: "Print", parameter: "Footer", value: :text("Final") },
-  ]
-
-  expect issue(open(last, Context { ..window(), suggestions }), [:repeat]) == last
+  suggested: List<(Text, Value)> = [("Copies", :integer(4)), ("Footer", :text("Final"))]
+  expect repeated(App { ..printing, last, suggested }) == last
 }
 
 test "Repeat is refused with no last invocation" {
-  var session = open(none)
-  press(edit session, [:down])
-  session = refused(session, nothing_to_repeat)
+  var session = printing.after([:down])
+  expect_refused(edit session, :repeat, nothing_to_repeat)
   expect session.view(9).highlighted == 1
 
   press(edit session, [:up])
@@ -125,13 +80,12 @@ test "Repeat is refused with no last invocation" {
 
   last = issue(session, [:enter])
   expect last.action == "Close"
-  expect issue(open(last), [:down, :repeat]).action == "Close"
+  expect issue(App { ..printing, last }.open(), [:down, :repeat]).action == "Close"
 }
 
 test "Repeat is refused at a prompt, and works after stepping back" {
-  var session = open(the_draft(), window([plan]))
-  press(edit session, [:down, :enter])
-  session = refused(session, nothing_to_repeat)
+  var session = App { ..after_the_draft(), selected: [plan] }.after([:down, :enter])
+  expect_refused(edit session, :repeat, nothing_to_repeat)
   view = session.view(9)
   expect view.parameter?.name == "Copies" and view.text == "1" and view.is_untouched
   expect issue(session, [:insert("7"), :back, :repeat]).values == plan_values
@@ -139,130 +93,122 @@ test "Repeat is refused at a prompt, and works after stepping back" {
 
 test "Repeat takes selected text only if it's valid" {
   line = Parameter { name: "Line", kind: :integer(1, 500), from_selection: true }
-  commands = close_and_print() + [command("Go to line", [line])]
-  last = issue(open(none, window(), commands), [:up, :enter, :insert("40"), :enter])
-  expect issue(open(last, window(text: "12"), commands), [:repeat]).integer("Line") == 12
-  expect issue(open(last, window(text: "abc"), commands), [:repeat]).integer("Line") == 40
+  var app = App { commands: [close, print_file, command("Go to line", [line])] }
+  app.last = issue(app.open(), [:up, :enter, :insert("40"), :enter])
+  expect repeated(App { ..app, selected_text: "12" }).integer("Line") == 12
+  expect repeated(App { ..app, selected_text: "abc" }).integer("Line") == 40
 }
 
 test "Repeat doesn't guess among several selected files" {
-  _ = refused(open(the_draft(), window([plan, notes])))
+  expect_not_here(App { ..after_the_draft(), selected: [plan, notes] })
 }
 
-fn revert() -> List<Command<Text>> {
-  [command("Revert", [Parameter { name: "File", kind: :item("file"), from_selection: true }])]
-}
-
-fn three_files(selected: [Item] = []) -> Context<Text> {
-  Context { ..window(selected), items: [notes, plan, budget] }
-}
-
-fn after_reverting_notes(context: Context<Text>) -> Session<Text> {
-  open(issue(open(none, three_files([notes]), revert()), [:enter]), context, revert())
+fn after_reverting_notes() -> App {
+  app = App { commands: [command("Revert", [file])] }
+  App { ..app, last: issue(App { ..app, selected: [notes] }.open(), [:enter]) }
 }
 
 test "Repeat doesn't revert last time's file while other files are selected" {
-  _ = refused(after_reverting_notes(three_files(each([plan, budget], [notes, plan]))))
-  expect issue(after_reverting_notes(three_files([plan, plan])), [:repeat]).item("File") == plan
-  expect issue(after_reverting_notes(three_files([ann, bo])), [:repeat]).item("File") == notes
+  app = after_reverting_notes()
+  expect_not_here(App { ..app, selected: each([plan, budget], [notes, plan]) })
+  expect repeated(App { ..app, selected: [plan, plan] }).item("File") == plan
+  expect repeated(App { ..app, selected: [ann, bo] }).item("File") == notes
 }
 
 test "Repeat says whether there's nothing to repeat, or it can't be repeated here" {
-  _ = refused(after_reverting_notes(Context { ..three_files(), focus_chain: [] }))
-  _ = refused(after_reverting_notes(Context { ..three_files(), items: [plan, budget] }))
-  _ = refused(open(none, three_files(), revert()), nothing_to_repeat)
+  app = after_reverting_notes()
+  expect_not_here(App { ..app, focus_chain: [] })
+  expect_not_here(App { ..app, items: [plan, budget] })
 
-  var session = after_reverting_notes(three_files(each(List<Item>(), [plan, budget])))
-  press(edit session, [:enter])
-  _ = refused(session, nothing_to_repeat)
+  var session = App { ..app, last: none }.open()
+  expect_refused(edit session, :repeat, nothing_to_repeat)
+
+  session = App { ..app, selected: each(List<Item>(), [plan, budget]) }.after([:enter])
+  expect_refused(edit session, :repeat, nothing_to_repeat)
 }
 
 test "several selected files stop Repeat even if the file was left out, but only if it takes them" {
-  file = Parameter { name: "File", kind: :item("file"), from_selection: true, is_optional: true }
-  optional = [command("Revert", [file])]
-  last = issue(open(none, three_files(), optional), [:finish])
-  _ = refused(open(last, three_files([plan, budget]), optional))
+  optional = Parameter { ..file, is_optional: true }
+  var app = App { commands: [command("Revert", [optional])] }
+  app.last = issue(app.open(), [:finish])
+  app.selected = [plan, budget]
+  expect_not_here(app)
 
-  asked = [command("Revert", [Parameter { ..file, from_selection: false }])]
-  expect issue(open(last, three_files([plan, budget]), asked), [:repeat]).is_left_out("File")
+  app.commands = [command("Revert", [Parameter { ..optional, from_selection: false }])]
+  expect repeated(app).is_left_out("File")
 }
 
 test "Repeat issues nothing once the box is closed" {
-  var session = open(the_draft())
+  var session = after_the_draft().open()
   _ = session.handle(each(Input.escape, :enter, :repeat))
   expect session.handle(:repeat) is none
 }
 
 test "Repeat goes to the panel that would handle the command now" {
   viewer = Panel<Text> { id: "viewer", title: "Viewer", offers: ["Print"] }
-  in_viewer = Context { ..window(), focus_chain: [viewer] + window().focus_chain }
-  issued = issue(open(the_draft(), in_viewer), [:repeat])
+  focus_chain = [viewer] + printing.context().focus_chain
+  issued = repeated(App { ..after_the_draft(), focus_chain })
   expect issued.panel == "viewer" and issued.values == draft_values
-  expect issue(open(issued), [:repeat]).panel == "window"
+  expect repeated(App { ..printing, last: issued }).panel == "window"
 }
 
 test "Repeat is refused if the command isn't offered, or isn't registered" {
+  app = after_the_draft()
   dialog = Panel<Text> { id: "dialog", title: "Dialog", offers: ["Close"] }
-  _ = refused(open(the_draft(), Context { ..window(), focus_chain: [dialog] }))
-  _ = refused(open(the_draft(), Context { ..window(), focus_chain: [] }))
-  _ = refused(open(the_draft(), window(), [command("Close", [])]))
+  expect_not_here(App { ..app, focus_chain: [dialog] })
+  expect_not_here(App { ..app, focus_chain: [] })
+  expect_not_here(App { ..app, commands: [close], focus_chain: app.context().focus_chain })
 }
 
 test "Repeat is refused if its file is gone, unless the selection settles another" {
-  items: List<Item> = [plan, Item { ..notes, kind: "folder" }]
-  _ = refused(open(the_draft(), Context { ..window(), items }))
-  expect issue(open(the_draft(), Context { ..window([plan]), items }), [:repeat]).values
-    == plan_values
+  app = App { ..after_the_draft(), items: [plan, Item { ..notes, kind: "folder" }] }
+  expect_not_here(app)
+  expect repeated(App { ..app, selected: [plan] }).values == plan_values
 }
 
+const renamed = Item { ..notes, label: "todo.md" }
+
 test "a repeated file is as it's listed now" {
-  renamed = Item { ..notes, label: "todo.md" }
-  context = each(Context { ..window(), items: [renamed, notes] }, window([renamed]))
-  expect issue(open(the_draft(), context), [:repeat]).item("File") == renamed
+  app = after_the_draft()
+  now = each(App { ..app, items: [renamed, notes] }, App { ..app, selected: [renamed] })
+  expect repeated(now).item("File") == renamed
 }
 
 test "a repeated file that doesn't take the selection is as it's selected now" {
-  commands = [command("Revert", [Parameter { name: "File", kind: :item("file") }])]
-  last = issue(open(none, window(), commands), [:enter, :enter])
-  renamed = Item { ..notes, label: "todo.md" }
-  expect issue(open(last, window([plan, renamed]), commands), [:repeat]).item("File") == renamed
-}
-
-fn zip() -> List<Command<Text>> {
-  files = Parameter { name: "Files", kind: :items("file"), from_selection: true, is_optional: true }
-  [command("Zip", [files])]
+  var app = App { commands: [command("Revert", [Parameter { ..file, from_selection: false }])] }
+  app.last = issue(app.open(), [:enter, :enter])
+  expect repeated(App { ..app, selected: [plan, renamed] }).item("File") == renamed
 }
 
 test "Repeat keeps all of several items, in order, or else is refused" {
-  last = issue(open(none, window(), zip()), [:enter, :down, :toggle, :up, :toggle, :enter])
-  renamed = Item { ..notes, label: "todo.md" }
-  context = Context { ..window(), items: [renamed, notes, plan] }
-  expect issue(open(last, context, zip()), [:repeat]).items("Files") == [plan, renamed]
-  _ = refused(
-    open(last, Context { ..window(), items: [plan, Item { ..notes, kind: "folder" }] }, zip())
-  )
+  var app = App { commands: [zip] }
+  app.last = issue(app.open(), [:enter, :down, :toggle, :up, :toggle, :enter])
+  expect repeated(App { ..app, items: [renamed, notes, plan] }).items("Files") == [plan, renamed]
+  expect_not_here(App { ..app, items: [plan, Item { ..notes, kind: "folder" }] })
 }
 
 test "the selection settles an argument that was left out last time" {
-  last = issue(open(none, window(), zip()), [:finish])
+  app = App { commands: [zip] }
+  last = issue(app.open(), [:finish])
   expect last.is_left_out("Files")
-  expect issue(open(last, window([plan]), zip()), [:repeat]).items("Files") == [plan]
+  expect repeated(App { ..app, last, selected: [plan] }).items("Files") == [plan]
 }
 
 test "a refused Repeat leaves the text, the highlight and the marks" {
-  var session = open(the_draft(), window(), zip() + close_and_print())
-  press(edit session, [:enter, :toggle, :insert("md"), :down])
-  expect issue(refused(session, nothing_to_repeat), [:enter]).items("Files") == [notes]
+  app = App { ..after_the_draft(), commands: [zip, close, print_file] }
+  var session = app.after([:enter, :toggle, :insert("md"), :down])
+  expect_refused(edit session, :repeat, nothing_to_repeat)
+  expect issue(session, [:enter]).items("Files") == [notes]
 }
 
-// Opens the box with the draft, in an app whose Print now has these parameters.
-fn with_print_of(parameters: [Parameter]) -> Session<Text> {
-  open(the_draft(), window(), [command("Print", parameters)])
+// The draft was printed, and then Print was registered anew with these parameters.
+fn with_print_of(parameters: [Parameter]) -> App {
+  App { ..after_the_draft(), commands: [command("Print", parameters)] }
 }
 
 test "arguments are matched by name if the command's parameters have changed" {
   parameters = the_draft().parameters
-  expect issue(with_print_of(parameters.reversed()), [:repeat]).values == draft_values.reversed()
+  expect repeated(with_print_of(parameters.reversed())).values == draft_values.reversed()
 
   header = Parameter {
     name: "Header",
@@ -271,10 +217,9 @@ test "arguments are matched by name if the command's parameters have changed" {
     suggestion: :value(:text("Top")),
   }
 
-  expect issue(with_print_of([header] + parameters), [:repeat]).values
-    == [Value.left_out] + draft_values
-  _ = refused(with_print_of([Parameter { ..header, is_optional: false }] + parameters))
-  _ = refused(with_print_of(parameters[..3]))
+  expect repeated(with_print_of([header] + parameters)).values == [Value.left_out] + draft_values
+  expect_not_here(with_print_of([Parameter { ..header, is_optional: false }] + parameters))
+  expect_not_here(with_print_of(parameters[..3]))
 }
 
 test "Repeat is refused if an argument is no longer valid, even an optional one" {
@@ -285,8 +230,8 @@ test "Repeat is refused if an argument is no longer valid, even an optional one"
     (3, :yes_no),
   ]
   for (at, kind) in changes {
-    var parameters = copy the_draft().parameters
+    var parameters = copy print_file.parameters
     parameters[at].kind = kind
-    _ = refused(with_print_of(parameters))
+    expect_not_here(with_print_of(parameters))
   }
 }
