@@ -1,11 +1,9 @@
+import ./tests/office { complain_of_slash }
+
 test "text is kept as it was typed, and can't be empty" {
   expect Kind.text.parse(" two words ") == :text(" two words ")
   expect Kind.text.parse(" ") == :text(" ")
   expect Kind.text.parse("") fails :needs_text
-}
-
-fn complain_of_slash(text: Str) -> Text? {
-  if text.has('/') { "No slashes" } else { none }
 }
 
 test "checked text follows the app's rule alone" {

@@ -1,4 +1,4 @@
-import ./arguments { Item }
+import ./tests/office { ann, complain_of_slash, notes }
 
 fn register(take parameters: List<Parameter>) {
   var registry = Registry<Text>.new()
@@ -103,13 +103,6 @@ test "a choice can't come from the selection" {
   mode = selected("Mode", each(Kind.yes_no, Kind.choice(["fast"])))
   expect register([mode]) fails BadCommand { flaw: :not_selectable("Mode"), .. }
 }
-
-fn complain_of_slash(text: Str) -> Text? {
-  if text.has('/') { "No slashes" } else { none }
-}
-
-const ann = Item { kind: "user", id: "1", label: "Ann" }
-const notes = Item { kind: "file", id: "2", label: "notes.md" }
 
 test "a suggested value has to fit" {
   // Each has a value that fits, and some that don't.

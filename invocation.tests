@@ -1,6 +1,5 @@
 import ./arguments { Kind }
-
-const notes = Item { kind: "file", id: "1", label: "notes.md" }
+import ./tests/office { notes }
 
 fn draft_of(take parameters: List<Parameter>) -> Draft<Text> {
   Draft.new(Command<Text> { action: "run", title: "Run", parameters }, "editor")

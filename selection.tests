@@ -1,8 +1,5 @@
 import ./arguments { Kind }
-
-const notes = Item { kind: "file", id: "1", label: "notes.md" }
-const plan = Item { kind: "file", id: "2", label: "plan.md" }
-const docs = Item { kind: "folder", id: "1", label: "docs" }
+import ./tests/office { accept_anything, docs, notes, plan }
 
 fn wanting(kind: Kind) -> Parameter { Parameter { name: "It", kind, from_selection: true } }
 
@@ -39,8 +36,6 @@ test "selected text settles an argument only if it could have been typed there" 
   expect Selection { text: each("", "100", "otter") }.settle(line) is none
   expect Selection { text: "otter" }.settle(wanting(:text)) == :text("otter")
 }
-
-fn accept_anything(_text: Str) -> Text? { none }
 
 test "having no text selected doesn't answer with the empty text" {
   expect Selection {}.settle(wanting(:checked_text(accept_anything))) is none
