@@ -1,7 +1,7 @@
 // Arguments that may be left out, as an app sees them.
 
 import palette { Input, Parameter, Session }
-import ./helpers { App, issue, press }
+import ./helpers { App, expect_refused, issue, press }
 import ./office { accept_anything, ann, bo, command, new_ticket }
 
 fn at_assignee() -> Session<Text> {
@@ -11,9 +11,7 @@ fn at_assignee() -> Session<Text> {
 test "Skip is refused among the commands and at a required prompt, and changes nothing" {
   inputs: List<Input> = [:enter, :insert("Jam"), :enter, :down]
   var session = App { commands: [new_ticket] }.after(inputs[..each(0..=4)])
-  before = session.view(9)
-  press(edit session, [:skip])
-  expect session.view(9) == palette.View { ..before, refusal: :not_optional }
+  expect_refused(edit session, :skip, "This can't be left out")
 }
 
 test "an optional prompt still refuses a bad answer, and stepping back shows what was skipped" {
@@ -46,12 +44,10 @@ test "Enter at an optional list takes the highlighted row" {
 test "a left-out argument is told from every text" {
   note = Parameter { name: "Note", kind: :checked_text(accept_anything), is_optional: true }
   app = App { commands: [command("Save", [note])] }
-  var blank = app.after([:enter])
-  expect (try blank.handle(:enter)).is_left_out("Note")
+  expect issue(app.open(), [:enter, :enter]).is_left_out("Note")
 
   text: Text = each(" ", "(none)")
-  var typed = app.after([:enter, :insert(text)])
-  saved = try typed.handle(:enter)
+  saved = issue(app.open(), [:enter, :insert(text), :enter])
   expect not saved.is_left_out("Note") and saved.text("Note") == text
 }
 

@@ -1,41 +1,37 @@
 // What a search makes of unusual labels, as an app sees it.
 
-import palette { Command, Context, Input, Item, Panel, Parameter, Registry, Session }
+import palette { Command, Item, Parameter, Session }
 import random
 import unicode
 import extra/fuzzy
+import ./helpers { App, issue, press }
+import ./office { command }
 
 type Listing = commands | choices | item | items
+
+fn commands_of(labels: [Text]) -> List<Command<Text>> {
+  List.filled_by(labels.size, at => Command<Text> { action: "{at}", title: labels[at] })
+}
 
 fn items_of(labels: [Text]) -> List<Item> {
   List.filled_by(labels.size, at => Item { kind: "thing", id: "{at}", label: labels[at] })
 }
 
-fn open(commands: [Command<Int>], items: [Item]) -> Session<Int> {
-  var registry = Registry<Int>.new()
-  for command in commands { registry.add(command) }
-  window = Panel<Int> { id: "window", title: "", offers: commands.map(command => command.action) }
-  Session.open(registry, Context { focus_chain: [window], items })
-}
-
 // Returns a session at the first prompt of a command with these parameters.
-fn asking_for(parameters: [Parameter], items: [Item]) -> Session<Int> {
-  var session = open([Command { action: 0, title: "Go", parameters }], items)
-  expect session.handle(:enter) is none
-  session
+fn asking_for(parameters: [Parameter], items: [Item]) -> Session<Text> {
+  App { commands: [command("Go", parameters)], items }.after([:enter])
 }
 
 // Returns a session that lists these labels, with the text typed.
-fn searching(listing: Listing, labels: [Text], text: Str) -> Session<Int> {
+fn searching(listing: Listing, labels: [Text], text: Str) -> Session<Text> {
   var session = match listing {
-    :commands =>
-      open(List.filled_by(labels.size, at => Command<Int> { action: at, title: labels[at] }), [])
+    :commands => App { commands: commands_of(labels) }.open()
     :choices => asking_for([Parameter { name: "Which", kind: :choice(labels) }], [])
     :item => asking_for([Parameter { name: "Which", kind: :item("thing") }], items_of(labels))
     :items => asking_for([Parameter { name: "Which", kind: :items("thing") }], items_of(labels))
   }
 
-  expect session.handle(:insert(text)) is none
+  press(edit session, [:insert(text)])
   expect session.view(0).text == text
   session
 }
@@ -43,6 +39,10 @@ fn searching(listing: Listing, labels: [Text], text: Str) -> Session<Int> {
 // Returns each row's label and offsets.
 fn found(listing: Listing, labels: [Text], text: Str) -> List<(Text, List<Size>)> {
   searching(listing, labels, text).rows(0, labels.size).map(row => (row.label, row.matched))
+}
+
+fn listed(listing: Listing, labels: [Text], text: Str) -> List<Text> {
+  found(listing, labels, text).map(((label, _)) => label)
 }
 
 test "ß and ss find each other, and tie" {
@@ -59,8 +59,8 @@ test "a ß is matched by one s or two, but not by three" {
   expect found(:choices, ["Maß"], text) == [("Maß", [0, 1, 2])]
   expect found(:choices, ["Maß"], "masss").is_empty()
 
-  var session = searching(:choices, ["Maß"], text)
-  expect (try session.handle(:enter)).choice("Which") == "Maß"
+  session = searching(:choices, ["Maß"], text)
+  expect issue(session, [:enter]).choice("Which") == "Maß"
 }
 
 test "a typed ß finds any label with two s's" {
@@ -76,14 +76,14 @@ test "a ß is restored and issued as it was written" {
   streets = items_of(["Straße", "Strasse", "Strand"])
   street = Parameter { name: "Street", kind: :item("thing") }
   var session = asking_for([street, Parameter { name: "Note", kind: :text }], streets)
-  for input in [Input.insert("STRAẞE"), :down, :enter, :backspace] { _ = session.handle(input) }
+  press(edit session, [:insert("STRAẞE"), :down, :enter, :backspace])
 
   view = session.view(9)
   expect view.text == "STRAẞE"
   expect view.rows.first_where(row => row.is_highlighted)?.label == "Strasse"
 
-  for input in [Input.up, :enter, :insert("Gruß")] { _ = session.handle(input) }
-  issued = try session.handle(:enter)
+  press(edit session, [:up, :enter, :insert("Gruß")])
+  issued = issue(session, [:enter])
   expect issued.item("Street").label == "Straße" and issued.text("Note") == "Gruß"
 }
 
@@ -213,7 +213,7 @@ test "a very long label is found by its start, and issued whole" {
 
     _ = session.handle(:set_text(label[..1000]))
     expect session.view(9).rows.map(row => row.label) == [label]
-    expect (try session.handle(:enter)).item("Which").label == label
+    expect issue(session, [:enter]).item("Which").label == label
   }
 }
 
@@ -252,18 +252,13 @@ test "the words are counted in code points, spelled out and in small letters" {
   expect found(:item, labels, numbers(2499) + each(" ééé éé", " ßß s")).size == 0
 }
 
-fn listed(listing: Listing, labels: [Text], text: Str) -> List<Text> {
-  found(listing, labels, text).map(((label, _)) => label)
-}
-
 test "typing a whole title runs that command, and not its opposite" {
   titles: List<Text> = ["Convert tabs to spaces", "Convert spaces to tabs"]
   text: Text = each("Convert spaces to tabs", "convert  SPACES to tabs ")
   expect listed(each(Listing.all), titles, text) == titles.reversed()
   expect listed(:commands, titles, "convert spaces") == titles
 
-  var session = searching(:commands, titles, text)
-  expect session.handle(:enter)?.action == 1
+  expect issue(searching(:commands, titles, text), [:enter]).action == "1"
 }
 
 test "a label that's typed whole comes before one that's only like it" {
