@@ -64,12 +64,18 @@ fn expect_rows(session: Session<Int>, count: Size) {
   if session.view(0).row_count != count { panic("the number of rows is wrong") }
 }
 
+// Opens the box in one panel that lists a file for each label, with its one command highlighted.
+fn open_with_files(registry: Registry<Int>, labels: [Text]) -> Session<Int> {
+  items = List.filled_by(labels.size, n => Item { kind: "file", id: "{n}", label: labels[n] })
+  panel = Panel<Int> { id: "window", title: "Window", offers: [0] }
+  Session.open(registry, Context { focus_chain: [panel], items })
+}
+
 // Whatever is pasted, and whatever the labels' alphabet, a search stays quick and finds the rows
 // that a short text with the same meaning does.
 fn paste_into_search(registry: Registry<Int>, folder: Str) {
-  items = List.filled_by(100_000, n => Item { kind: "file", id: "{n}", label: "{folder}/{n}.txt" })
-  panel = Panel<Int> { id: "window", title: "Window", offers: [0] }
-  var session = Session.open(registry, Context { focus_chain: [panel], items })
+  labels = List.filled_by(100_000, n => "{folder}/{n}.txt")
+  var session = open_with_files(registry, labels)
   _ = session.handle(:enter)
 
   pastes: List<(Text, Text, Text)> = [
@@ -82,9 +88,9 @@ fn paste_into_search(registry: Registry<Int>, folder: Str) {
 
   for (name, pasted, short) in pastes {
     _ = session.handle(:set_text(short))
-    expected = session.rows(0, items.size)
+    expected = session.rows(0, labels.size)
     send(edit session, "paste {name} among {folder}/", :set_text(pasted))
-    if session.rows(0, items.size) != expected { panic("the rows are wrong") }
+    if session.rows(0, labels.size) != expected { panic("the rows are wrong") }
   }
 }
 
@@ -106,9 +112,7 @@ fn search_for_long_labels(registry: Registry<Int>) {
   for size in [4000, 1_000_000, 5_000_000] {
     for (name, piece, longest_found) in shapes {
       label = piece.repeat(size.ceil_div(piece.char_count())).first_chars(size)
-      items: List<Item> = [Item { kind: "file", id: "1", label }]
-      panel = Panel<Int> { id: "window", title: "Window", offers: [0] }
-      var session = Session.open(registry, Context { focus_chain: [panel], items })
+      var session = open_with_files(registry, [label])
       send(edit session, "list a label of {name}, {size} long", :enter)
       send(edit session, "paste all of it", :set_text(label))
       expect_rows(session, if size <= longest_found { 1 } else { 0 })
@@ -129,9 +133,7 @@ fn search_at_the_limit(registry: Registry<Int>) {
   ]
 
   for (name, label, words) in searches {
-    items: List<Item> = [Item { kind: "file", id: "1", label }]
-    panel = Panel<Int> { id: "window", title: "Window", offers: [0] }
-    var session = Session.open(registry, Context { focus_chain: [panel], items })
+    var session = open_with_files(registry, [label])
     _ = session.handle(:enter)
     send(edit session, "paste {name} up to the limit", :set_text(words.join(" ")))
     expect_rows(session, 1)
@@ -141,13 +143,11 @@ fn search_at_the_limit(registry: Registry<Int>) {
 // Every label has the typed words, so none can be ruled out by its length, and only the last is
 // exact.
 fn type_a_whole_label(registry: Registry<Int>, name: Str) {
-  items = List.filled_by(100_000, n => Item { kind: "file", id: "{n}", label: name })
-    + [Item { kind: "file", id: "last", label: "{name} " }]
-  panel = Panel<Int> { id: "window", title: "Window", offers: [0] }
-  var session = Session.open(registry, Context { focus_chain: [panel], items })
+  labels = List.filled_by(100_000, _ => copy name) + ["{name} "]
+  var session = open_with_files(registry, labels)
   _ = session.handle(:enter)
   send(edit session, "type all of {name} among its namesakes", :insert("{name} "))
-  expect_rows(session, items.size)
+  expect_rows(session, labels.size)
   if session.rows(0, 1)[0].label != "{name} " { panic("the first row is wrong") }
 }
 
