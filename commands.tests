@@ -1,4 +1,4 @@
-import ./tests/office { ann, complain_of_slash, notes }
+import ./tests/office { ann, command, complain_of_slash, notes }
 
 fn register(take parameters: List<Parameter>) {
   var registry = Registry<Text>.new()
@@ -150,4 +150,41 @@ test "a picked parameter can't suggest an argument" {
     flaw: :suggests_text_for_list("It"),
     ..,
   }
+}
+
+// Adds Go with each of these lists of parameters, and returns the first refusal.
+fn refusal_of_go(attempts: [List<Parameter>]) -> Text? {
+  var registry = Registry<Text>.new()
+  for parameters in attempts {
+    registry.add(command("Go", parameters)) catch refusal { return "{refusal}" }
+  }
+
+  none
+}
+
+test "each flaw has its own sentence" {
+  expect refusal_of_go([[], []]) == "can't register Go: its action is already registered"
+
+  word = selected("Word", :text)
+  it = Parameter { name: "It", kind: :text }
+  cases: List<(List<Parameter>, Text)> = [
+    ([Parameter { ..it, kind: :integer(2, 1) }], "no value would fit its parameter It"),
+    ([selected("It", :yes_no)], "no selection could fill its parameter It"),
+    ([word, selected("It", :text)], "its parameter It takes the same selection as an earlier one"),
+    (
+      [Parameter { ..it, suggestion: :value(:integer(1)) }],
+      "its parameter It suggests a value that doesn't fit",
+    ),
+    (
+      [Parameter { ..it, suggestion: :argument("Other") }],
+      "its parameter It suggests no earlier argument",
+    ),
+    (
+      [word, Parameter { ..it, kind: :yes_no, suggestion: :argument("Word") }],
+      "its parameter It is picked, so it can't suggest a text",
+    ),
+  ]
+
+  (parameters, reason) = each(cases)
+  expect refusal_of_go([parameters]) == "can't register Go: {reason}"
 }

@@ -5,6 +5,7 @@ const ctrl_n = "\u{e}"
 const ctrl_f = "\u{6}"
 const ctrl_r = "\u{12}"
 const backspace = "\u{7f}"
+const escape = "\u{1b}"
 const down = "\u{1b}[B"
 
 fn App.frame(edit self, edit screen: ui.Session) -> tui.Frame {
@@ -41,6 +42,24 @@ test "a new name starts as the old one" {
   expect screen_after("\t{ctrl_p}ren\r").contains("New name: notes.md▏")
   expect screen_after("\t{ctrl_p}ren\r{backspace}{backspace}txt\r")
     .contains("renamed notes.md to notes.txt")
+}
+
+test "a name with a slash, or of only a space, is refused and stays as it was typed" {
+  name: Text = each("a/b", " ")
+  screen = screen_after("\t{ctrl_p}ren\r{name}\r")
+  expect screen.contains("Type a name with no slash in it") and screen.contains("New name: {name}▏")
+  expect screen.contains("│notes.md") and not screen.contains("renamed")
+}
+
+test "Escape closes the box, so that a later Enter deletes nothing" {
+  var app = App { commands: editor.registry() }, screen = ui.Session.new((60, 20))
+  screen.send_keys("\t{ctrl_p}del")
+  expect app.frame(edit screen).text().contains("Delete files")
+
+  for key in [escape, "\r"] {
+    screen.send_keys(key)
+    expect app.frame(edit screen).text() == screen_after("\t")
+  }
 }
 
 test "the current line is suggested" {

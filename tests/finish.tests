@@ -2,7 +2,7 @@
 
 import palette { Input, Item, Parameter, Value }
 import ./helpers { App, issue, press }
-import ./office { ann, command, cy, dee, new_ticket, print }
+import ./office { ann, command, cy, dee, new_ticket, notes, plan, print }
 
 test "Finish takes what's typed, and then each suggestion" {
   app = App { commands: [print] }
@@ -93,4 +93,24 @@ test "Finish suggests an argument that it has just supplied" {
   ])
 
   expect issue(App { commands: [square] }.open(), [:finish]).values == [:integer(8), :number(8.0)]
+}
+
+test "the depth counts the prompts that Finish passed, and not what the selection settled" {
+  zip = command("Zip", [
+    Parameter { name: "Files", kind: :items("file"), from_selection: true },
+    Parameter { name: "Name", kind: :text, suggestion: :argument("Files") },
+    Parameter { name: "Note", kind: :text, is_optional: true },
+    Parameter { name: "To", kind: :text },
+  ])
+
+  var session = App { commands: [zip], selected: [plan, notes] }.after([:enter])
+  view = session.view(9)
+  expect view.parameter?.name == "Name" and view.text == "plan.md, notes.md" and view.is_untouched
+  expect session.depth() == 1
+
+  press(edit session, [:finish])
+  expect session.view(9).parameter?.name == "To" and session.depth() == 3
+
+  press(edit session, [:back, :back, :back])
+  expect session.view(9).parameter is none and session.depth() == 0
 }

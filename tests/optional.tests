@@ -1,8 +1,8 @@
 // Arguments that may be left out, as an app sees them.
 
 import palette { Input, Parameter, Session }
-import ./helpers { App, expect_refused, issue, press }
-import ./office { accept_anything, ann, bo, command, new_ticket }
+import ./helpers { App, expect_refused, issue, lines, press }
+import ./office { accept_anything, ann, bo, budget, command, new_ticket, notes, plan }
 
 fn at_assignee() -> Session<Text> {
   App { commands: [new_ticket] }.after([:enter, :insert("Jam"), :enter, :enter])
@@ -55,4 +55,17 @@ test "the selection settles an optional argument" {
   user = Parameter { name: "User", kind: :item("user"), from_selection: true, is_optional: true }
   app = App { commands: [command("Greet", [user])], selected: [bo] }
   expect issue(app.open(), [:enter]).values == [:item(bo)]
+}
+
+test "a prompt with no items is still asked, and only Skip gets past it" {
+  is_optional = each(false, true)
+  owner = Parameter { name: "Owner", kind: :item("user"), is_optional }
+  var session = App { commands: [command("Assign", [owner])], items: [notes, plan, budget] }.open()
+  expect lines(session) == [">Assign (Window)"]
+
+  press(edit session, [:enter])
+  expect session.view(9).parameter?.name == "Owner" and lines(session).is_empty()
+  expect_refused(edit session, :enter, "There's nothing to pick")
+  expect_refused(edit session, :finish, "There's nothing to pick")
+  if is_optional { expect issue(session, [:skip]).is_left_out("Owner") }
 }

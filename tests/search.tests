@@ -54,6 +54,10 @@ test "ß and ss find each other, and tie" {
   expect found(listing, ["Strasse", "Straße", "Strand"], text) == [plain, sharp]
 }
 
+test "a tie goes to the label with fewer bytes, even if it has more characters" {
+  expect listed(:item, ["Anna Mäkelä", "Anna Schmidt"], "anna") == ["Anna Schmidt", "Anna Mäkelä"]
+}
+
 test "a ß is matched by one s or two, but not by three" {
   text: Text = each("mas", "MASS")
   expect found(:choices, ["Maß"], text) == [("Maß", [0, 1, 2])]

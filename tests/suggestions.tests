@@ -1,7 +1,7 @@
 // What a prompt opens with, as an app sees it.
 
 import palette { Input, Item, Kind, Parameter, Session, Value }
-import ./helpers { App, issue, lines, press }
+import ./helpers { App, expect_refused, issue, lines, press }
 import ./office { accept_anything, ann, bo, command, cy, dee, new_ticket, notes, plan, print }
 
 const printing = App { commands: [print] }
@@ -152,8 +152,9 @@ test "stepping back doesn't mark again what was unmarked" {
     == ["Ann", "*Bo", ">Cy"]
 }
 
+const overwrite = Parameter { name: "Overwrite", kind: :yes_no, suggestion: :value(:yes_no(false)) }
+
 test "a stray key doesn't turn a suggested No into Yes" {
-  overwrite = Parameter { name: "Overwrite", kind: :yes_no, suggestion: :value(:yes_no(false)) }
   cases: List<(List<Input>, Bool)> = [
     ([:insert(" ")], false),
     ([:insert("n"), :backspace], false),
@@ -175,4 +176,19 @@ test "spaces of any kind leave the highlight, and clearing a search goes back to
 
   press(edit session, [:insert("g"), :down, :enter, :back, :backspace])
   expect lines(session) == ["Urgent", "High", ">Normal", "Low"]
+}
+
+test "a zero-width space is searched for, and deleting it goes back to the suggestion" {
+  var session = App { commands: [command("Export", [overwrite])] }.after([:enter])
+  press(edit session, [:insert("\u{200b}")])
+  expect lines(session).is_empty()
+  expect_refused(edit session, :enter, "There's nothing to pick")
+  expect issue(session, [:backspace, :enter]).values == [:yes_no(false)]
+}
+
+test "a suggested option that's listed twice highlights the first" {
+  kind = Kind.choice(["A3", "A4", "A4"])
+  paper = Parameter { name: "Paper", kind, suggestion: :value(:choice("A4")) }
+  session = App { commands: [command("Print", [paper])] }.after([:enter])
+  expect lines(session) == ["A3", ">A4", "A4"]
 }
