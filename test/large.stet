@@ -94,6 +94,34 @@ fn paste_into_search(registry: Registry<Int>, folder: Str) {
   }
 }
 
+// Returns the quickest of several pastes of this text, each of which has to list nothing.
+fn time_to_rule_out(edit session: Session<Int>, text: Str) -> Duration {
+  var quickest = step_limit
+  for _ in 0..5 {
+    _ = session.handle(:set_text(""))
+    start = Clock.monotonic()
+    _ = session.handle(:set_text(text))
+    expect_rows(session, 0)
+    quickest = min(quickest, Clock.monotonic() - start)
+  }
+
+  quickest
+}
+
+// A paste within the limit on a search takes about as long as its first few words, if those match
+// nothing. Searching for all of it at once takes some 30 times as long, which is still within the
+// limit on a step.
+fn paste_many_words(registry: Registry<Int>) {
+  var session = open_with_files(registry, List.filled_by(100_000, n => "папка/file_{n}.txt"))
+  _ = session.handle(:enter)
+
+  numbers = List.filled_by(2400, n => "{1000 + n}")
+  few = time_to_rule_out(edit session, numbers[..8].join(" "))
+  many = time_to_rule_out(edit session, numbers.join(" "))
+  Console.print("paste 2400 numbers: {many.ms()} ms, and the first 8: {few.ms()} ms")
+  if many > few * 5 { panic("a paste wasn't ruled out by its first words") }
+}
+
 // However long a label is, and whatever it's made of, it's quick to list and to search for, even
 // with all of it pasted.
 fn search_for_long_labels(registry: Registry<Int>) {
@@ -247,6 +275,7 @@ fn main() {
   repeat_with_every_file(registry, context)
   paste_into_search(registry, "src")
   paste_into_search(registry, "папка")
+  paste_many_words(registry)
   search_for_long_labels(registry)
   search_at_the_limit(registry)
   type_a_whole_label(registry, "Read me.txt")
