@@ -4,6 +4,7 @@ import ./arguments { Item, Value, is_drawn_from }
 import ./commands { Registry }
 import ./focus { goes_to }
 import ./invocation { Invocation, is_complete }
+import ./picker { is_search }
 import ./prompt { Context, is_shown_as }
 import ./session { Input, Session, View }
 
@@ -159,7 +160,7 @@ pub fn view_on_return(
   depth = session.depth()
   _ = session.handle(forward)
   for input in inputs {
-    invariant session.remembers(old session)
+    invariant remembers(session, old session)
 
     if session.depth() == depth { break }
     _ = session.handle(input)
@@ -168,17 +169,23 @@ pub fn view_on_return(
   if session.depth() == depth { session.view(page_size) } else { none }
 }
 
+// Whether `before` was showing a prompt that the session is either showing or can step back to.
+spec fn remembers(session: Session<Int>, before: Session<Int>) -> Bool {
+  at = before.earlier.size
+  at <= session.earlier.size and identical((session.earlier + [session.prompt])[at], before.prompt)
+}
+
 // Inserts, replaces and deletes any text at a list that has just opened, and ignores other inputs.
 // Returns the text that's left.
 pub fn text_after_typing(edit session: Session<Int>, inputs: [Input]) -> Text {
-  proved require session.is_open and session.is_at_new_list()
+  proved require session.is_open and is_at_new_list(session)
 
   // Typing that's deleted again, or is only spaces, never changes what Enter takes.
-  claim if result.chars.all(c => c.is_space()) { session.has_same_answer(old session) }
+  claim if result.chars.all(c => c.is_space()) { has_same_answer(session, old session) }
 
   for input in inputs {
-    invariant session.is_open and session.is_still_at(old session)
-    invariant session.is_searching() or session.has_same_answer(old session)
+    invariant session.is_open and is_still_at(session, old session)
+    invariant is_searching(session) or has_same_answer(session, old session)
 
     is_deleting = input is :backspace and not session.view(0).text.is_empty()
     if is_deleting or input is :insert(_) | :set_text(_) { _ = session.handle(input) }
@@ -186,3 +193,31 @@ pub fn text_after_typing(edit session: Session<Int>, inputs: [Input]) -> Text {
 
   session.view(0).text
 }
+
+// Whether it's at a list, with nothing done there since that opened.
+spec fn is_at_new_list(session: Session<Int>) -> Bool {
+  if session.prompt.parameter() is some(parameter) {
+    not parameter.kind.is_typed() and session.prompt.is_as_opened(session.context)
+  } else {
+    session.prompt.picker.is_blank()
+  }
+}
+
+// Whether it's at the same prompt as `before`, with the same marks and the same row to return to.
+spec fn is_still_at(session: Session<Int>, before: Session<Int>) -> Bool {
+  identical(session.earlier, before.earlier)
+    and identical(session.prompt.question, before.prompt.question)
+    and session.prompt.picker.labels.size == before.prompt.picker.labels.size
+    and session.prompt.picker.opening_row == before.prompt.picker.opening_row
+    and session.prompt.picker.marked == before.prompt.picker.marked
+    and session.prompt.picker.are_marks_suggested == before.prompt.picker.are_marks_suggested
+}
+
+// Whether it also has the same rows and highlight, which is all that Enter looks at in a list.
+spec fn has_same_answer(session: Session<Int>, before: Session<Int>) -> Bool {
+  is_still_at(session, before)
+    and session.prompt.picker.matches == before.prompt.picker.matches
+    and session.prompt.picker.highlight == before.prompt.picker.highlight
+}
+
+spec fn is_searching(session: Session<Int>) -> Bool { is_search(session.prompt.picker.text) }
