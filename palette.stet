@@ -5,10 +5,10 @@ pub module
 
 import ./arguments
 import ./commands
+import ./context
 import ./focus
 import ./invocation
 import ./picker
-import ./prompt
 import ./selection
 import ./session
 import ./suggestions
@@ -28,7 +28,7 @@ pub type Registry<Action> = commands.Registry<Action>
 pub type Suggestion = commands.Suggestion
 
 // When the box opens, say where the focus is, what's selected and what to suggest.
-pub type Context<Action> = prompt.Context<Action>
+pub type Context<Action> = context.Context<Action>
 pub type Panel<Action> = focus.Panel<Action>
 pub type Selection = selection.Selection
 pub type Suggested<Action> = suggestions.Suggested<Action>

@@ -6,19 +6,12 @@ import ./arguments {
   Item, Kind, Refusal, Value, distinct_items, first_of_each, fits, is_drawn_from, reads_as,
 }
 import ./commands { Parameter, Registry }
+import ./context { Context }
 import ./focus { Panel, find_handlers, goes_to, is_nearest_willing }
 import ./invocation { Draft }
 import ./picker { Picker }
 import ./selection { Selection }
-import ./suggestions { Preset, Suggested, find_preset, is_preset_for, lists_each_once }
-
-// How things stood in the app when the box opened.
-pub data Context<Action: Owned + Key + Copy> {
-  focus_chain: List<Panel<Action>>,  // The focused panel first, and then each of its ancestors.
-  selection: Selection = Selection {},
-  items: List<Item> = [],  // What an item prompt lists, after those that are selected.
-  suggestions: List<Suggested<Action>> = [],
-}
+import ./suggestions { Preset, find_preset, is_preset_for, lists_each_once }
 
 // Each list has what the picker's entries stand for, in the same order.
 internal type Question<Action: Owned + Key + Copy> =

@@ -2,10 +2,11 @@
 
 import ./arguments { Item, Value, is_drawn_from }
 import ./commands { Registry }
+import ./context { Context }
 import ./focus { goes_to }
 import ./invocation { Invocation, is_complete }
 import ./picker { is_search }
-import ./prompt { Context, is_shown_as }
+import ./prompt { is_shown_as }
 import ./session { Input, Session, View }
 
 // Opens a box, gives it any inputs at all, and returns everything that it issues.

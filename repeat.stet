@@ -5,8 +5,8 @@ part repeat_rules
 
 import ./arguments { Item, Value, is_drawn_from }
 import ./commands { Parameter }
+import ./context { Context }
 import ./invocation { Draft, Invocation }
-import ./prompt { Context }
 import ./selection { Selection }
 
 // Takes a blank draft of each command that's offered. Returns none if `last` can't be repeated.

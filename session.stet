@@ -4,10 +4,11 @@ part session_rules
 
 import ./arguments { Refusal, Value, is_drawn_from }
 import ./commands { Parameter, Registry }
+import ./context { Context }
 import ./focus { goes_to }
 import ./invocation { Invocation, is_complete }
 import ./picker { Picker, Row, is_search }
-import ./prompt { Context, Prompt, Reply, was_chosen }
+import ./prompt { Prompt, Reply, was_chosen }
 import ./repeat { can_repeat_with, is_repeat_of, repeat_among }
 
 pub type Input =
