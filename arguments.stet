@@ -95,8 +95,13 @@ pub fn Value.label(self) -> Text {
   }
 }
 
+// Returns the item that a row stands for. A row of a prompt for several items holds a list of one.
+internal fn Value.sole_item(self) -> read Item? {
+  if self is :item(item) | :items([item]) { item } else { none }
+}
+
 internal fn Value.detail(self) -> Text {
-  if self is :item(item) | :items([item]) { item.detail } else { "" }
+  if @sole_item() is some(item) { item.detail } else { "" }
 }
 
 // Why an answer, Skip or Repeat wasn't accepted.

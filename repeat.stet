@@ -7,6 +7,7 @@ import ./arguments { Item, Value, is_drawn_from }
 import ./commands { Parameter }
 import ./context { Context }
 import ./invocation { Draft, Invocation }
+import ./listing { find_each_listed, find_listed }
 import ./selection { Selection }
 
 // Takes a blank draft of each command that's offered. Returns none if `last` can't be repeated.
@@ -78,33 +79,13 @@ fn carry_over(earlier: Value, parameter: Parameter, listed: [Item]) -> Value? {
   if not is_valid { return none }
 
   match earlier {
-    :item(item) => :item(try listed.first_where(it => it.kind == item.kind and it.id == item.id))
-    :items(items) => :items(try as_listed(items, listed))
+    :item(item) => :item(listed[try find_listed(item, listed, it => it)])
+    :items(items) => {
+      :items(kind) = parameter.kind else return none
+      var found = List<Item>()
+      for at in find_each_listed(items, kind, listed, it => it) { found.push(listed[try at]) }
+      :items(found)
+    }
     :text(_) | :integer(_) | :number(_) | :yes_no(_) | :choice(_) | :left_out => earlier
   }
-}
-
-// Returns the first listing of each item, or none if any isn't listed.
-fn as_listed(items: [Item], listed: [Item]) -> List<Item>? {
-  claim (result is not none) == every item in items { is_listed(item, listed) }
-  claim if result is some(found) {
-    found.size == items.size
-      and every at, item in found { is_same_item(item, items[at]) and listed.has(item) }
-  }
-
-  var positions = Map<(Text, Text), Size>()
-  for at, item in listed {
-    invariant every key, position in positions {
-      listed.get(position) is some(it) and (it.kind, it.id) == key
-    }
-
-    invariant every before in 0..at { positions.has((listed[before].kind, listed[before].id)) }
-
-    _ = positions.get_or_insert((item.kind, item.id), at)
-  }
-
-  var found = List<Item>()
-  for item in items { found.push(listed[try positions.get((item.kind, item.id))]) }
-
-  found
 }

@@ -5,6 +5,7 @@ part suggestion_rules
 import ./arguments { Item, Kind, Value, distinct_items, fits, has_no_repeats, reads_as }
 import ./commands { Parameter }
 import ./invocation { Draft }
+import ./listing { find_each_listed, find_listed }
 
 // A value that the app suggests as the box opens. It outranks the parameter's own suggestion.
 pub data Suggested<Action: Owned + Key + Copy> { action: Action, parameter: Text, value: Value }
@@ -62,25 +63,23 @@ fn preset_for(value: Value, kind: Kind, options: [Value]) -> Preset? {
   match value {
     :text("") | :left_out => none
     :text(_) | :integer(_) | :number(_) => if kind.admits(value) { :typed(value) } else { none }
-    :yes_no(_) | :choice(_) | :item(_) =>
-      :highlighted(try options.find_where(option => stands_for(value, option)))
+    :yes_no(_) | :choice(_) => :highlighted(try options.find(value))
+    :item(item) => {
+      if kind is not :item(_) { return none }
+      :highlighted(try find_listed(item, options, option => option.sole_item()))
+    }
     :items(items) => {
       :items(wanted) = kind else return none
-      entries = listed_entries(distinct_items(items, wanted), options)
+      entries = listed_entries(distinct_items(items, wanted), wanted, options)
       if entries.is_empty() { none } else { :marked(entries) }
     }
   }
 }
 
-// A suggested item may have an old label or detail.
-fn stands_for(value: Value, option: Value) -> Bool {
-  :item(item) = value else return value == option
-  option is :item(listed) and listed.kind == item.kind and listed.id == item.id
-}
-
 // Takes items of the options' kind, and returns the entry of each one that's listed.
-fn listed_entries(items: [Item], options: [Value]) -> List<Size> {
-  proved require has_no_repeats(items)
+fn listed_entries(items: [Item], kind: Str, options: [Value]) -> List<Size> {
+  proved require has_no_repeats(items) and every item in items { item.kind == kind }
+  proved require are_rows_for(options, :items(kind))
   claim result.all_distinct(entry => entry)
   claim every entry in result {
     options.get(entry) is some(:items([listed])) and any item in items { item.id == listed.id }
@@ -94,18 +93,5 @@ fn listed_entries(items: [Item], options: [Value]) -> List<Size> {
     }
   }
 
-  var entry_by_id = Map<Text, Size>()
-  for entry, option in options {
-    invariant every id, at in entry_by_id {
-      options.get(at) is some(:items([listed])) and listed.id == id
-    }
-
-    invariant every at in 0..entry {
-      if options[at] is :items([listed]) { entry_by_id.has(listed.id) }
-    }
-
-    if option is :items([listed]) { entry_by_id[listed.id] = entry }
-  }
-
-  items.filter_map(item => entry_by_id.get(item.id))
+  find_each_listed(items, kind, options, option => option.sole_item()).filter_map(entry => entry)
 }
