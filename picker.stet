@@ -2,16 +2,8 @@
 // in the whole list, and a row is a position among the entries that match.
 
 import unicode
-import extra/fuzzy
-import ./spelling { are_character_starts, original_offsets, spell_out }
-
-// Only this much of a label is searched, since matching takes time and memory in proportion to a
-// label's length times the text's.
-const max_searched_chars = 1000
-
-// A search lists nothing if its different words total more than this, since each word costs time
-// for as long as a label matches them all.
-const max_query_chars = 10_000
+import ./search { Search, is_search }
+import ./spelling { are_character_starts }
 
 pub data Row {
   index: Size,  // Its position among all the rows that match, and not just those shown.
@@ -25,7 +17,7 @@ pub data Row {
 internal type Picker {
   pub readonly labels: List<Text>,
   pub readonly details: List<Text>,
-  searched: List<Text>,  // What a search sees of each label, so that no keystroke works that out.
+  search: Search,
   pub readonly matches: List<Size>,  // The entry in each row.
   pub readonly highlight: Size = 0,
   pub readonly opening_row: Size = 0,  // Where the highlight goes when a search is cleared.
@@ -48,15 +40,14 @@ internal fn Picker.new(take entries: List<(Text, Text)>) -> Picker {
   claim every at, entry in old entries { (result.labels[at], result.details[at]) == entry }
   claim result.is_blank()
 
-  var picker = Picker { labels: [], details: [], searched: [], matches: [] }
-  for entry, (label, detail) in take entries {
-    picker.searched.push(spell_out(label.first_chars(max_searched_chars)))
-    picker.labels.push(label)
-    picker.details.push(detail)
-    picker.matches.push(entry)
+  var labels = List<Text>(), details = List<Text>()
+  for (label, detail) in take entries {
+    labels.push(label)
+    details.push(detail)
   }
 
-  picker
+  matches: List<Size> = List.filled_by(labels.size, entry => entry)
+  Picker { search: Search.new(labels), labels, details, matches }
 }
 
 // Whether nothing is typed or marked, and every entry has a row, with the first one highlighted.
@@ -86,12 +77,10 @@ internal fn Picker.set_text(edit self, text: Str) {
   // A text field may report the text that it was just given, which mustn't move the highlight.
   if text == @text { return }
 
-  if is_search(text) {
-    @matches = @whole_labels_first(search(@searched, text), text)
-    @highlight = 0
-  } else if is_search(@text) {
-    @matches = List.filled_by(@labels.size, entry => entry)
-    @highlight = @opening_row
+  // Going from one blank text to another changes no row.
+  if is_search(text) or is_search(@text) {
+    @matches = @search.find(@labels, text)
+    @highlight = if is_search(text) { 0 } else { @opening_row }
   }
 
   @text = text
@@ -196,9 +185,6 @@ internal fn Picker.rows(self, first: Size, count: Size) -> List<Row> {
   claim result.size == max(0, min(count, @matches.size - first))
   claim every at, row in result { row.index == first + at and @draws(row) }
 
-  if @matches.is_empty() { return [] }
-
-  query = fuzzy.query(words_of(@text).join(" "))
   var rows = List<Row>()
   for index in first..min(first + count, @matches.size) {
     entry = @matches[index]
@@ -206,82 +192,11 @@ internal fn Picker.rows(self, first: Size, count: Size) -> List<Row> {
       index,
       label: @labels[entry],
       detail: @details[entry],
-      matched: original_offsets(@labels[entry], query.match_offsets(@searched[entry])),
+      matched: @search.matched(@labels, entry),
       is_highlighted: index == @highlight,
       is_marked: @marked_set.has(entry),
     })
   }
 
   rows
-}
-
-// Returns the entries whose labels match, with the best first.
-fn search(labels: [Text], text: Str) -> List<Size> {
-  words = words_of(text)
-  if words.sum(word => word.char_count()) > max_query_chars { return [] }
-
-  // A search can cost as much as its text times the labels, even if nothing matches. More text
-  // never matches more labels, so a long paste is usually ruled out by its first few words, or by
-  // the start of one that's very long.
-  var count = 8
-  loop {
-    first_words = words.first_items(count).join(" ")
-    start = first_words.first_chars(count * max_searched_chars)
-    matches = fuzzy.query(start).best_match_indexes(labels, labels.size)
-    is_whole = count >= words.size and start.size == first_words.size
-    if matches.is_empty() or is_whole { return matches }
-    count *= 2
-  }
-}
-
-// Moves up the entries whose labels are exactly the text, and after them those that have its
-// wording. A search alone can't tell these from labels with the same letters in another order.
-fn Picker.whole_labels_first(self, take matches: List<Size>, text: Str) -> List<Size> {
-  if matches.is_empty() { return matches }
-
-  // Most labels are too long to have this wording, and counting is far quicker than folding case.
-  wording = wording_of(spell_out(text))
-  max_letters = unicode.nfd(wording).char_count()
-  var exact = List<Size>(), alike = List<Size>(), rest = List<Size>()
-  rest.reserve(matches.size)
-  for entry in matches {
-    if has_more_letters(@searched[entry], max_letters) {
-      rest.push(entry)
-    } else if @labels[entry].first_chars(max_searched_chars) == text {
-      exact.push(entry)
-    } else if wording_of(@searched[entry]) == wording {
-      alike.push(entry)
-    } else {
-      rest.push(entry)
-    }
-  }
-
-  exact + alike + rest
-}
-
-// Whether the text has a word in it. `Str.is_blank` would also pass over zero-width characters,
-// which a search looks for.
-internal fn is_search(text: Str) -> Bool { text.chars.any(c => not c.is_space()) }
-
-// Returns the words in order, with their accents, but without their case or spacing.
-fn wording_of(text: Str) -> Text { unicode.name_key(unicode.words(text).join(" ")) }
-
-// Whether it has more characters than the limit, not counting spaces.
-fn has_more_letters(text: Str, limit: Size) -> Bool {
-  var count = 0
-  for c in text.chars {
-    if not c.is_space() { count += 1 }
-    if count > limit { return true }
-  }
-
-  false
-}
-
-// Returns each word once, spelled out and in lower case. A capital would make the search respect
-// case, and "Open File" would miss "Open file".
-fn words_of(text: Str) -> List<Text> {
-  lower = unicode.lower(spell_out(text))
-  var words = Set<Text>()
-  for word in unicode.words(lower) { words.add(word) }
-  words.keys()
 }

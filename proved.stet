@@ -5,8 +5,8 @@ import ./commands { Registry }
 import ./context { Context }
 import ./focus { goes_to }
 import ./invocation { Invocation, is_complete }
-import ./picker { is_search }
 import ./prompt { is_shown_as }
+import ./search { is_search }
 import ./session { Input, Session, View }
 
 // Opens a box, gives it any inputs at all, and returns everything that it issues.

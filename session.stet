@@ -7,9 +7,10 @@ import ./commands { Parameter, Registry }
 import ./context { Context }
 import ./focus { goes_to }
 import ./invocation { Invocation, is_complete }
-import ./picker { Picker, Row, is_search }
+import ./picker { Picker, Row }
 import ./prompt { Prompt, Reply, was_chosen }
 import ./repeat { can_repeat_with, is_repeat_of, repeat_among }
+import ./search { is_search }
 
 pub type Input =
   | insert(Text)    // Adds to the end of the text, or replaces one that's untouched.
