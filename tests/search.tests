@@ -1,4 +1,4 @@
-// What a search makes of unusual labels, as an app sees it.
+// What a search makes of texts and labels, as an app sees it.
 
 import palette { Command, Item, Parameter, Session }
 import random
@@ -43,6 +43,57 @@ fn found(listing: Listing, labels: [Text], text: Str) -> List<(Text, List<Size>)
 
 fn listed(listing: Listing, labels: [Text], text: Str) -> List<Text> {
   found(listing, labels, text).map(((label, _)) => label)
+}
+
+test "the matched characters are the same whatever case or accents are typed" {
+  text: Text = each("ecr", "ECR", "éCr", "E\u{301}cr")
+  expect found(:choices, ["Écrire"], text) == [("Écrire", [0, 2, 3])]
+}
+
+test "a label is found by its own text, in any case" {
+  label: Text =
+    each("Open file", "Écrire", "Οδός", "ΟΔΟΣ", "İzmir", "Сохранить", "保存", "!a ^b c$")
+  text = each(label, unicode.upper(label), unicode.lower(label))
+  expect listed(:choices, ["-", label], text) == [label]
+}
+
+test "any kind of space separates the words of a search" {
+  spaces = List
+    .filled_by(0x3001, code => Char.of(u32(code)) else panic("a surrogate"))
+    .filter(c => c.is_space())
+  expect spaces.has('\u{a0}') and spaces.has('\u{3000}')
+
+  space = each(spaces)
+  menu: List<Text> = ["Toggle profiler", "Save", "Open file"]
+  var session = searching(:choices, menu, "file{space}open{space}")
+  expect session.rows(0, 9).map(row => row.label) == ["Open file"]
+  expect session.rows(0, 9)[0].matched == [0, 1, 2, 3, 5, 6, 7, 8]
+
+  press(edit session, [:set_text("{space}")])
+  expect session.rows(0, 9).map(row => row.label) == menu
+}
+
+test "every word has to match, however many there are" {
+  words = List.filled_by(each(1..=40), n => "{Char.of(u32(0x4e00 + n)) else panic("a surrogate")}")
+  whole = words.join("")
+  labels = [words[..words.size - 1].join(""), whole, words[1..].join("")]
+  expect found(:choices, labels, words.join(" ")) is [(label, matched)]
+    and label == whole
+    and matched.size == words.size
+}
+
+test "all of a word has to match, up to the limit on a search" {
+  labels: List<Text> = ["a", "xab", "ab"]
+  within_limit = "a" + "\u{301}".repeat(each(7998, 7999, 8000, 9998)) + "b"
+  expect listed(:choices, labels, within_limit) == ["ab", "xab"]
+
+  over_limit = "a" + "\u{301}".repeat(each(9999, 50_000)) + "b"
+  expect listed(:choices, labels, over_limit).is_empty()
+}
+
+test "a word that's typed twice counts once" {
+  labels: List<Text> = ["xa b", "a xb", "xb a", "b xa"]
+  expect found(:choices, labels, each("a A a b", "a b b b")) == found(:choices, labels, "a b")
 }
 
 test "ß and ss find each other, and tie" {
