@@ -157,7 +157,7 @@ internal fn Draft.fill_from(edit self, selection: Selection) {
   }
 }
 
-internal fn Draft.finish(take self) -> Invocation<Action> {
+internal fn Draft.into_invocation(take self) -> Invocation<Action> {
   proved require @pending() is none
 
   Invocation {

@@ -9,7 +9,7 @@ fn invocation_with(kind: Kind, value: Value) -> Invocation<Text> {
   var draft = draft_of([Parameter { name: "Other", kind: :text }, Parameter { name: "It", kind }])
   draft.supply(:text("other"))
   draft.supply(value)
-  draft.finish()
+  draft.into_invocation()
 }
 
 test "the selection fills arguments on both sides of one that's asked for" {
@@ -26,7 +26,7 @@ test "the selection fills arguments on both sides of one that's asked for" {
   draft.supply(:yes_no(true))
   draft.fill_from(selection)
   expect draft.pending() is none
-  expect draft.finish().values == [:item(notes), :yes_no(true), :text("otter")]
+  expect draft.into_invocation().values == [:item(notes), :yes_no(true), :text("otter")]
 }
 
 test "an invocation says which arguments it has" {

@@ -2,7 +2,7 @@
 // in the whole list, and a row is a position among the entries that match.
 
 import unicode
-import ./search { Search, is_search }
+import ./search { Search, is_blank_text }
 import ./spelling { are_character_starts }
 
 pub data Row {
@@ -38,7 +38,7 @@ internal type Picker {
 internal fn Picker.new(take entries: List<(Text, Text)>) -> Picker {
   claim result.labels.size == (old entries).size and result.details.size == (old entries).size
   claim every at, entry in old entries { (result.labels[at], result.details[at]) == entry }
-  claim result.is_blank()
+  claim result.is_as_new()
 
   var labels = List<Text>(), details = List<Text>()
   for (label, detail) in take entries {
@@ -51,7 +51,7 @@ internal fn Picker.new(take entries: List<(Text, Text)>) -> Picker {
 }
 
 // Whether nothing is typed or marked, and every entry has a row, with the first one highlighted.
-internal spec fn Picker.is_blank(self) -> Bool {
+internal spec fn Picker.is_as_new(self) -> Bool {
   @text == ""
     and not @is_untouched
     and @marked.size == 0
@@ -78,9 +78,9 @@ internal fn Picker.set_text(edit self, text: Str) {
   if text == @text { return }
 
   // Going from one blank text to another changes no row.
-  if is_search(text) or is_search(@text) {
+  if not is_blank_text(text) or not is_blank_text(@text) {
     @matches = @search.find(@labels, text)
-    @highlight = if is_search(text) { 0 } else { @opening_row }
+    @highlight = if is_blank_text(text) { @opening_row } else { 0 }
   }
 
   @text = text

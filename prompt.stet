@@ -44,7 +44,7 @@ internal fn Prompt.for_command(
   chain: [Panel<Action>],
 ) -> Prompt<Action> {
   claim result.comes_from(registry, chain) and result.is_labeled(chain)
-  claim result.picker.is_blank()
+  claim result.picker.is_as_new()
   claim every action, _ in registry.commands {
     if any panel in chain { panel.offers.has(action) } { result.lists_command(action) }
   }

@@ -6,7 +6,7 @@ import ./context { Context }
 import ./focus { goes_to }
 import ./invocation { Invocation, is_complete }
 import ./prompt { is_shown_as }
-import ./search { is_search }
+import ./search { is_blank_text }
 import ./session { Input, Session, View }
 
 // Opens a box, gives it any inputs at all, and returns everything that it issues.
@@ -200,7 +200,7 @@ spec fn is_at_new_list(session: Session<Int>) -> Bool {
   if session.prompt.parameter() is some(parameter) {
     not parameter.kind.is_typed() and session.prompt.is_as_opened(session.context)
   } else {
-    session.prompt.picker.is_blank()
+    session.prompt.picker.is_as_new()
   }
 }
 
@@ -221,4 +221,6 @@ spec fn has_same_answer(session: Session<Int>, before: Session<Int>) -> Bool {
     and session.prompt.picker.highlight == before.prompt.picker.highlight
 }
 
-spec fn is_searching(session: Session<Int>) -> Bool { is_search(session.prompt.picker.text) }
+spec fn is_searching(session: Session<Int>) -> Bool {
+  not is_blank_text(session.prompt.picker.text)
+}

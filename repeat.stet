@@ -10,7 +10,7 @@ import ./invocation { Draft, Invocation }
 import ./listing { find_each_listed, find_listed }
 import ./selection { Selection }
 
-// Takes a blank draft of each command that's offered. Returns none if `last` can't be repeated.
+// Takes a new draft of each command that's offered. Returns none if `last` can't be repeated.
 internal fn repeat_among<Action: Owned + Key + Copy>(
   offered: [Draft<Action>],
   last: Invocation<Action>,
@@ -59,7 +59,7 @@ internal fn repeat_among<Action: Owned + Key + Copy>(
     draft.supply(try value)
   }
 
-  draft.finish()
+  draft.into_invocation()
 }
 
 // Returns an earlier argument with its items as they're listed now, or none if it's no longer

@@ -23,18 +23,18 @@ internal fn Search.new(labels: [Text]) -> Search {
   Search { searched: labels.map(label => spell_out(label.first_chars(max_searched_chars))) }
 }
 
-// Whether the text has a word in it. `Str.is_blank` would also pass over zero-width characters,
-// which a search looks for.
-internal fn is_search(text: Str) -> Bool { text.chars.any(c => not c.is_space()) }
+// Whether the text is empty or only spaces, so that it filters nothing. `Str.is_blank` would also
+// pass over zero-width characters, which a search looks for.
+internal fn is_blank_text(text: Str) -> Bool { text.chars.all(c => c.is_space()) }
 
 // Returns the entries that the text finds, in the order they're to be listed.
 internal fn Search.find(edit self, labels: [Text], text: Str) -> List<Size> {
-  claim if not is_search(text) {
+  claim if is_blank_text(text) {
     result.size == labels.size and every at, entry in result { entry == at }
   }
 
   @query = none
-  if not is_search(text) { return List.filled_by(labels.size, entry => entry) }
+  if is_blank_text(text) { return List.filled_by(labels.size, entry => entry) }
 
   terms = terms_of(text)
   if terms.sum(term => term.char_count()) > max_query_chars { return [] }

@@ -10,7 +10,7 @@ import ./invocation { Invocation, is_complete }
 import ./picker { Picker, Row }
 import ./prompt { Prompt, Reply, was_chosen }
 import ./repeat { can_repeat_with, is_repeat_of, repeat_among }
-import ./search { is_search }
+import ./search { is_blank_text }
 
 pub type Input =
   | insert(Text)    // Adds to the end of the text, or replaces one that's untouched.
@@ -49,7 +49,7 @@ pub fn Session.open(
 ) -> Session<Action> {
   claim identical(result.registry, registry) and identical(result.context, old context)
   claim identical(result.last, old last)
-  claim result.is_open and result.earlier.is_empty() and result.prompt.picker.is_blank()
+  claim result.is_open and result.earlier.is_empty() and result.prompt.picker.is_as_new()
 
   // No command that a panel offers is left out.
   claim every action, _ in registry.commands {
@@ -174,7 +174,7 @@ fn Session.step_forward(edit self, reply: Reply) -> Invocation<Action>? {
   draft.fill_from(@context.selection)
   if draft.pending() is none {
     @is_open = false
-    return draft.finish()
+    return draft.into_invocation()
   }
 
   next = Prompt.for_argument(draft, @context)

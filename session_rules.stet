@@ -45,9 +45,9 @@ spec fn is_edited_by(input: Input, before: Picker, after: Picker) -> Bool {
 
 // Whether the highlight is where a change of text puts it. A blank text filters nothing.
 spec fn is_searched_anew(before: Picker, after: Picker) -> Bool {
-  if is_search(after.text) {
+  if not is_blank_text(after.text) {
     after.highlight == 0
-  } else if is_search(before.text) {
+  } else if not is_blank_text(before.text) {
     after.is_unfiltered() and after.highlight == before.opening_row
   } else {
     after.matches == before.matches and after.highlight == before.highlight

@@ -228,7 +228,7 @@ fn Model.move_on(edit self, take next: Screen) -> Issued? {
   Issued { action, panel: (try @handler(action)).id, values: next.values }
 }
 
-// Puts the first valid suggestion on a blank screen, and returns whether there is one.
+// Puts the first valid suggestion on a new screen, and returns whether there is one.
 fn Model.suggest(edit self, parameter: Parameter) -> Bool {
   var values = @context.suggestions
     .filter(it => it.action == @screen.command and it.parameter == parameter.name)
