@@ -2,8 +2,10 @@
 // in the whole list, and a row is a position among the entries that match.
 
 import unicode
+import ./arguments { Value }
 import ./search { Search, is_blank_text }
 import ./spelling { are_character_starts }
+import ./suggestions { Preset }
 
 pub data Row {
   index: Size,  // Its position among all the rows that match, and not just those shown.
@@ -20,25 +22,25 @@ internal type Picker {
   search: Search,
   pub readonly matches: List<Size>,  // The entry in each row.
   pub readonly highlight: Size = 0,
-  pub readonly opening_row: Size = 0,  // Where the highlight goes when a search is cleared.
   pub readonly text: Text = "",
-  // Whether the text is a suggestion that typing replaces.
-  pub readonly is_untouched: Bool = false,
   pub readonly marked: List<Size> = [],  // Entries, in the order they were marked.
   marked_set: Set<Size> = Set(),         // The same, so that drawing a row needn't search them.
-  // Whether the marks are a suggestion, and no row has been marked or unmarked since.
-  pub readonly are_marks_suggested: Bool = false,
+  pub readonly preset: Preset?,          // What was suggested. It never changes.
+  // Whether the person has since edited a suggested text, or toggled a row among suggested marks.
+  is_taken_over: Bool = false,
 }
   claim @matches.is_empty() or @highlight < @matches.size
-  claim @opening_row == 0 or @opening_row < @labels.size
+  claim @opening_row() == 0 or @opening_row() < @labels.size
   claim @marked.all_distinct(entry => entry)
   claim every entry: Size { @marked_set.has(entry) == @marked.has(entry) }
 
-// Lists a label and a detail for each entry.
-internal fn Picker.new(take entries: List<(Text, Text)>) -> Picker {
+// Lists a label and a detail for each entry, and shows the suggestion.
+internal fn Picker.new(take entries: List<(Text, Text)>, take preset: Preset? = none) -> Picker {
+  proved require if preset is some(:highlighted(entry)) { entry < entries.size }
+  proved require if preset is some(:marked(marked)) { marked.all_distinct(entry => entry) }
   claim result.labels.size == (old entries).size and result.details.size == (old entries).size
   claim every at, entry in old entries { (result.labels[at], result.details[at]) == entry }
-  claim result.is_as_new()
+  claim identical(result.preset, old preset) and result.is_as_opened()
 
   var labels = List<Text>(), details = List<Text>()
   for (label, detail) in take entries {
@@ -47,18 +49,55 @@ internal fn Picker.new(take entries: List<(Text, Text)>) -> Picker {
   }
 
   matches: List<Size> = List.filled_by(labels.size, entry => entry)
-  Picker { search: Search.new(labels), labels, details, matches }
+  var picker = Picker { search: Search.new(labels), labels, details, matches, preset }
+  match picker.preset {
+    some(:typed(value)) => picker.text = value.label()  // A typed prompt has no rows to search.
+    some(:highlighted(entry)) => picker.highlight = entry
+    some(:marked(marked)) => {
+      picker.marked_set = Set.of(marked)
+      picker.marked = marked
+    }
+    none => {}
+  }
+
+  picker
 }
 
-// Whether nothing is typed or marked, and every entry has a row, with the first one highlighted.
-internal spec fn Picker.is_as_new(self) -> Bool {
-  @text == ""
-    and not @is_untouched
-    and @marked.size == 0
-    and not @are_marks_suggested
-    and @highlight == 0
-    and @opening_row == 0
-    and @is_unfiltered()
+// Whether the text is a suggestion that typing replaces.
+internal fn Picker.is_untouched(self) -> Bool { @untouched_value() is not none }
+
+// Returns the value that an untouched text stands for.
+internal fn Picker.untouched_value(self) -> read Value? {
+  if @preset is some(:typed(value)) and not @is_taken_over { value } else { none }
+}
+
+// Whether the marks are a suggestion, and no row has been marked or unmarked since.
+internal fn Picker.are_marks_suggested(self) -> Bool {
+  @preset is some(:marked(_)) and not @is_taken_over
+}
+
+// Where the highlight goes when a search is cleared. A suggested row is never taken over.
+internal fn Picker.opening_row(self) -> Size {
+  if @preset is some(:highlighted(entry)) { entry } else { 0 }
+}
+
+// Whether it has every row, in order, and no text, highlight or marks but the suggestion's.
+internal spec fn Picker.is_as_opened(self) -> Bool {
+  @is_unfiltered()
+    and @is_untouched() == (@preset is some(:typed(_)))
+    and (if @is_untouched() { @shows_suggested_text() } else { @text == "" })
+    and @highlight == (if @preset is some(:highlighted(entry)) { entry } else { 0 })
+    and @opening_row() == @highlight
+    and @are_marks_suggested() == (@preset is some(:marked(_)))
+    and if @preset is some(:marked(entries)) { @marked == entries } else { @marked.size == 0 }
+}
+
+// Whether nothing is suggested, typed or marked, and every entry has a row, with the first one
+// highlighted.
+internal spec fn Picker.is_as_new(self) -> Bool { @preset is none and @is_as_opened() }
+
+internal spec fn Picker.shows_suggested_text(self) -> Bool {
+  @preset is some(:typed(value)) and @text == value.label()
 }
 
 internal spec fn Picker.is_unfiltered(self) -> Bool {
@@ -79,32 +118,24 @@ internal fn Picker.set_text(edit self, text: Str) {
 
   // Going from one blank text to another changes no row.
   if not is_blank_text(text) or not is_blank_text(@text) {
+    @highlight = if is_blank_text(text) { @opening_row() } else { 0 }
     @matches = @search.find(@labels, text)
-    @highlight = if is_blank_text(text) { @opening_row } else { 0 }
   }
 
   @text = text
-  @is_untouched = false
-}
-
-internal fn Picker.suggest_text(edit self, text: Str) {
-  @text = text  // A typed prompt has no rows to search.
-  @is_untouched = true
-}
-
-internal fn Picker.suggest_row(edit self, row: Size) {
-  proved require row < @labels.size and row < @matches.size
-
-  @highlight = row
-  @opening_row = row
+  if @is_untouched() { @is_taken_over = true }
 }
 
 // Adds to the end of the text, or replaces one that's untouched.
 internal fn Picker.insert(edit self, text: Str) {
   if text.is_empty() { return }
 
-  @set_text(if @is_untouched { copy text } else { @text + text })
-  @is_untouched = false  // Even if the suggestion was replaced by itself.
+  if @is_untouched() {
+    @is_taken_over = true  // Even if the suggestion is replaced by itself.
+    @set_text(text)
+  } else {
+    @set_text(@text + text)
+  }
 }
 
 // Deletes what a person sees as the last character, such as a whole flag or an accented letter.
@@ -123,22 +154,14 @@ internal fn Picker.move_to(edit self, row: Int) {
   if 0 <= row < @matches.size { @highlight = row }
 }
 
-internal fn Picker.suggest_marks(edit self, take entries: List<Size>) {
-  proved require entries.all_distinct(entry => entry)
-
-  @marked_set = Set.of(entries)
-  @marked = entries
-  @are_marks_suggested = true
-}
-
 internal spec fn Picker.lists_every_mark(self) -> Bool {
   every entry in @marked { @matches.has(entry) }
 }
 
 internal fn Picker.hides_suggested_mark(self) -> Bool {
-  claim result == (@are_marks_suggested and not @lists_every_mark())
+  claim result == (@are_marks_suggested() and not @lists_every_mark())
 
-  if not @are_marks_suggested { return false }
+  if not @are_marks_suggested() { return false }
 
   var has_row = List.filled(@labels.size, false)
   for row, entry in @matches {
@@ -161,7 +184,7 @@ internal fn Picker.toggle_mark(edit self) {
   }
 
   entry = @highlighted_entry() else return
-  @are_marks_suggested = false
+  if @are_marks_suggested() { @is_taken_over = true }
   if @marked.find(entry) is some(at) {
     _ = @marked.remove(at)
     _ = @marked_set.swap_remove(entry)
@@ -192,7 +215,7 @@ internal fn Picker.rows(self, first: Size, count: Size) -> List<Row> {
       index,
       label: @labels[entry],
       detail: @details[entry],
-      matched: @search.matched(@labels, entry),
+      matched: @search.matched(entry, @labels[entry]),
       is_highlighted: index == @highlight,
       is_marked: @marked_set.has(entry),
     })

@@ -11,7 +11,7 @@ import ./focus { Panel, find_handlers, goes_to, is_nearest_willing }
 import ./invocation { Draft }
 import ./picker { Picker }
 import ./selection { Selection }
-import ./suggestions { Preset, find_preset, is_preset_for, lists_each_once }
+import ./suggestions { find_preset, is_preset_for, lists_each_once }
 
 // Each list has what the picker's entries stand for, in the same order.
 internal type Question<Action: Owned + Key + Copy> =
@@ -20,7 +20,6 @@ internal type Question<Action: Owned + Key + Copy> =
 
 internal type Prompt<Action: Owned + Key + Copy> {
   pub readonly question: Question<Action>,
-  pub readonly preset: Preset? = none,  // The suggestion that it opened with.
   pub picker: Picker,
 }
   // Whichever row is picked, it's a valid answer.
@@ -29,14 +28,6 @@ internal type Prompt<Action: Owned + Key + Copy> {
   }
 
   claim if @question is :next_argument(_, options) { lists_each_once(options) }
-
-  // So is a suggested text.
-  claim if @preset is some(:typed(value)) {
-    @question is :next_argument(draft, _)
-      and draft.pending() is some(parameter)
-      and parameter.kind.is_typed()
-      and fits(value, parameter.kind)
-  }
 
 // Lists the commands that some panel would handle.
 internal fn Prompt.for_command(
@@ -72,22 +63,15 @@ internal fn Prompt.for_argument(
   context: Context<Action>,
 ) -> Prompt<Action> {
   claim result.is_labeled(context.focus_chain) and result.is_as_opened(context)
-  claim result.lists_every_option(context)
-  claim if result.preset is not none { result.is_ready() }
+  claim result.lists_every_option(context) and result.suggests_valid_text()
+  claim if result.picker.preset is not none { result.is_ready() }
 
   parameter = draft.pending() else panic("a complete command needs no prompt")
   options = options_for(parameter.kind, context.selection.items, context.items)
   preset = find_preset(draft, context.suggestions, options)
-  var picker = Picker.new(options.map(option => (option.label(), option.detail())))
-  match preset {
-    some(:typed(value)) => picker.suggest_text(value.label())
-    some(:highlighted(entry)) => picker.suggest_row(entry)
-    some(:marked(entries)) => picker.suggest_marks(entries)
-    none => {}
-  }
-
+  picker = Picker.new(options.map(option => (option.label(), option.detail())), preset)
   prove every entry in picker.marked { picker.matches.get(entry) == entry }
-  Prompt { question: :next_argument(draft, options), preset, picker }
+  Prompt { question: :next_argument(draft, options), picker }
 }
 
 fn options_for(kind: Kind, selected: [Item], others: [Item]) -> List<Value> {
@@ -149,10 +133,12 @@ internal type Reply = answer | skip
 
 // Returns how Finish gets past this prompt, or none if it has to stop here.
 internal fn Prompt.default_reply(self) -> Reply? {
-  if @preset is not none { :answer } else if @is_optional() { :skip } else { none }
+  if @picker.preset is not none { :answer } else if @is_optional() { :skip } else { none }
 }
 
 internal fn Prompt.reply(self, reply: Reply) -> Draft<Action> fails Refusal {
+  proved require @suggests_valid_text()
+
   match reply {
     :answer => @answer()
     :skip => @skip()
@@ -161,6 +147,7 @@ internal fn Prompt.reply(self, reply: Reply) -> Draft<Action> fails Refusal {
 
 // Returns the command as it stands with this prompt's answer.
 fn Prompt.answer(self) -> Draft<Action> fails Refusal {
+  proved require @suggests_valid_text()
   claim if succeeds {
     match @question {
       :which_command(drafts) => @picker.matches.get(@picker.highlight) is some(entry)
@@ -182,7 +169,7 @@ fn Prompt.answer(self) -> Draft<Action> fails Refusal {
     :next_argument(draft, options) => {
       parameter = draft.pending() else panic("a complete command has no prompt")
       var answered = copy draft
-      answered.supply(@read_value(parameter, options))
+      answered.supply(read_value(@picker, parameter, options))
       answered
     }
   }
@@ -198,26 +185,26 @@ fn Prompt.skip(self) -> Draft<Action> fails Refusal {
   skipped
 }
 
-fn Prompt.read_value(self, parameter: Parameter, options: [Value]) -> Value fails Refusal {
-  // Its text needn't read back as exactly this value: -0.0 is shown as 0.
-  if @picker.is_untouched and @preset is some(:typed(value)) { return value }
-
-  if parameter.is_optional and parameter.kind.is_typed() and @picker.text.is_empty() {
-    return :left_out
-  }
-
+fn read_value(picker: Picker, parameter: Parameter, options: [Value]) -> Value fails Refusal {
   match parameter.kind {
-    :text | :checked_text(_) | :integer(_, _) | :number(_, _) => parameter.kind.parse(@picker.text)
-    :yes_no | :choice(_) | :item(_) => options[picked_entry(@picker)]
-    :items(_) if @picker.marked.is_empty() => options[picked_entry(@picker)]
-    :items(_) if @picker.hides_suggested_mark() => fail :hidden_suggestion
-    :items(_) => :items(@picker.marked.map(entry => sole_item(options[entry])))
+    :text | :checked_text(_) | :integer(_, _) | :number(_, _) => read_text(picker, parameter)
+    :yes_no | :choice(_) | :item(_) => options[picked_entry(picker)]
+    :items(_) => read_marks(picker, options)
   }
 }
 
-fn sole_item(option: Value) -> Item {
-  :items([item]) = option else panic("each row of a prompt for items holds one")
-  item
+fn read_text(picker: Picker, parameter: Parameter) -> Value fails Refusal {
+  // Its text needn't read back as exactly this value: -0.0 is shown as 0.
+  if picker.untouched_value() is some(value) { return value }
+  if parameter.is_optional and picker.text.is_empty() { return :left_out }
+  parameter.kind.parse(picker.text)
+}
+
+fn read_marks(picker: Picker, options: [Value]) -> Value fails Refusal {
+  if picker.marked.is_empty() { return options[picked_entry(picker)] }
+  if picker.hides_suggested_mark() { fail :hidden_suggestion }
+
+  :items(picker.marked.map(entry => options[entry].sole_item() else panic("a row has no item")))
 }
 
 fn picked_entry(picker: Picker) -> Size fails Refusal {

@@ -16,28 +16,24 @@ internal spec fn Prompt.is_valid(
     and @has_only_items_of(context)
     and @is_labeled(context.focus_chain)
     and @follows(earlier, context.selection)
-    and if @picker.is_untouched { @shows_suggested_text() } else { true }
+    and @suggests_valid_text()
+    and if @picker.is_untouched() { @picker.shows_suggested_text() } else { true }
 }
 
-spec fn Prompt.shows_suggested_text(self) -> Bool {
-  @preset is some(:typed(value)) and @picker.text == value.label()
+// Whether any suggested text is a valid answer.
+internal spec fn Prompt.suggests_valid_text(self) -> Bool {
+  some(:typed(value)) = @picker.preset else return true
+  @question is :next_argument(draft, _)
+    and draft.pending() is some(parameter)
+    and parameter.kind.is_typed()
+    and fits(value, parameter.kind)
 }
 
 // Whether it has every row, in order, and no text, highlight or marks but the winning suggestion's.
 internal spec fn Prompt.is_as_opened(self, context: Context<Action>) -> Bool {
   @question is :next_argument(draft, options)
-    and is_preset_for(@preset, draft, context.suggestions, options)
-    and @picker.is_unfiltered()
-    and @picker.is_untouched == (@preset is some(:typed(_)))
-    and (if @picker.is_untouched { @shows_suggested_text() } else { @picker.text == "" })
-    and @picker.highlight == (if @preset is some(:highlighted(entry)) { entry } else { 0 })
-    and @picker.opening_row == @picker.highlight
-    and @picker.are_marks_suggested == (@preset is some(:marked(_)))
-    and if @preset is some(:marked(entries)) {
-      @picker.marked == entries
-    } else {
-      @picker.marked.size == 0
-    }
+    and is_preset_for(@picker.preset, draft, context.suggestions, options)
+    and @picker.is_as_opened()
 }
 
 // Whether each command that this prompt can lead to is as registered, and is going to its handler.
@@ -160,7 +156,7 @@ internal spec fn Prompt.chooses(self, value: Value) -> Bool {
   parameter = draft.command.parameters.get(draft.values.size) else return false
   match parameter.kind {
     :text | :checked_text(_) | :integer(_, _) | :number(_, _) => {
-      if @picker.is_untouched and @preset is some(:typed(suggested)) {
+      if @picker.is_untouched() and @picker.preset is some(:typed(suggested)) {
         return identical(value, suggested)
       }
 
@@ -182,7 +178,7 @@ internal spec fn Prompt.chooses(self, value: Value) -> Bool {
 
 // Whether the person has taken the marks over, or else the search lists them all.
 spec fn Prompt.has_acceptable_marks(self) -> Bool {
-  not @picker.are_marks_suggested or @picker.lists_every_mark()
+  not @picker.are_marks_suggested() or @picker.lists_every_mark()
 }
 
 // Whether a row is highlighted, or the marks are acceptable, or the text is valid.
@@ -198,7 +194,7 @@ internal spec fn Prompt.has_answer(self) -> Bool {
 internal spec fn Prompt.is_ready(self) -> Bool {
   parameter = @parameter() else return false
   if parameter.kind.is_typed() {
-    @picker.is_untouched and @shows_suggested_text()
+    @picker.is_untouched() and @picker.shows_suggested_text()
   } else {
     @picker.matches.size > 0 and @has_acceptable_marks()
   }
@@ -255,7 +251,7 @@ internal spec fn Prompt.leads_to(self, reply: Reply, values: [Value]) -> Bool {
 
 // Whether it got Enter if it has a suggestion, and otherwise Skip.
 internal spec fn Prompt.is_passed_in(self, values: [Value]) -> Bool {
-  if @preset is none { @leads_to(:skip, values) } else { @leads_to(:answer, values) }
+  if @picker.preset is none { @leads_to(:skip, values) } else { @leads_to(:answer, values) }
 }
 
 internal spec fn Prompt.accepts(self, reply: Reply) -> Bool {

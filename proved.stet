@@ -209,9 +209,9 @@ spec fn is_still_at(session: Session<Int>, before: Session<Int>) -> Bool {
   identical(session.earlier, before.earlier)
     and identical(session.prompt.question, before.prompt.question)
     and session.prompt.picker.labels.size == before.prompt.picker.labels.size
-    and session.prompt.picker.opening_row == before.prompt.picker.opening_row
+    and session.prompt.picker.opening_row() == before.prompt.picker.opening_row()
     and session.prompt.picker.marked == before.prompt.picker.marked
-    and session.prompt.picker.are_marks_suggested == before.prompt.picker.are_marks_suggested
+    and session.prompt.picker.are_marks_suggested() == before.prompt.picker.are_marks_suggested()
 }
 
 // Whether it also has the same rows and highlight, which is all that Enter looks at in a list.

@@ -13,7 +13,7 @@ const max_searched_chars = 1000
 // label matches them all.
 const max_query_chars = 10_000
 
-// A search of one list of labels. Its owner keeps those, and passes the same ones to each call.
+// A search of one list of labels. Its owner keeps those, and passes them in where they're needed.
 internal type Search {
   searched: List<Text>,        // What it sees of each label, so that no keystroke works that out.
   query: fuzzy.Query? = none,  // What found the latest entries, unless the text was blank.
@@ -48,11 +48,11 @@ internal fn Search.find(edit self, labels: [Text], text: Str) -> List<Size> {
 
 // Returns the byte offsets of the characters that the latest text matched in an entry that it
 // found.
-internal fn Search.matched(self, labels: [Text], entry: Size) -> List<Size> {
-  claim are_character_starts(result, labels[entry])
+internal fn Search.matched(self, entry: Size, label: Str) -> List<Size> {
+  claim are_character_starts(result, label)
 
   query = @query else return []
-  original_offsets(labels[entry], query.match_offsets(@searched[entry]))
+  original_offsets(label, query.match_offsets(@searched[entry]))
 }
 
 // Returns what a label has to match: each word once, spelled out and in lower case. A capital would

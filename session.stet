@@ -99,14 +99,13 @@ pub fn Session.handle(edit self, input: Input) -> Invocation<Action>? {
   } else {
     identical(@earlier, old @earlier)
       and identical(@prompt.question, (old @prompt).question)
-      and identical(@prompt.preset, (old @prompt).preset)
-      and @prompt.picker.opening_row == (old @prompt).picker.opening_row
+      and identical(@prompt.picker.preset, (old @prompt).picker.preset)
   }
 
   // Enter and Skip take one step, and Finish goes on until it needs an answer.
   claim if is_accepted {
     if input is :finish {
-      result is not none or (@prompt.preset is none and not @prompt.is_optional())
+      result is not none or (@prompt.picker.preset is none and not @prompt.is_optional())
     } else {
       @earlier.size == (old @earlier).size + if result is none { 1 } else { 0 }
     }
@@ -164,7 +163,9 @@ fn Session.step_forward(edit self, reply: Reply) -> Invocation<Action>? {
     @earlier.size == (old @earlier).size + if result is none { 1 } else { 0 }
   }
 
-  claim if @refusal is none and result is none and @prompt.preset is not none { @prompt.is_ready() }
+  claim if @refusal is none and result is none and @prompt.picker.preset is not none {
+    @prompt.is_ready()
+  }
 
   var draft = @prompt.reply(reply) catch refusal {
     @refusal = refusal
@@ -186,13 +187,13 @@ fn Session.finish(edit self) -> Invocation<Action>? {
   proved require @is_open and @refusal is none
   claim @has_replied(old self, :answer, result)
   claim if @refusal is none and result is none {
-    @prompt.preset is none and not @prompt.is_optional()
+    @prompt.picker.preset is none and not @prompt.is_optional()
   }
 
   var issued = @step_forward(:answer)
   while @is_open and @refusal is none and @prompt.default_reply() is some(reply) {
     invariant @has_replied(old self, :answer, issued)
-    invariant if @refusal is none and issued is none and @prompt.preset is not none {
+    invariant if @refusal is none and issued is none and @prompt.picker.preset is not none {
       @prompt.is_ready()
     }
 
@@ -250,7 +251,7 @@ pub data View {
 pub fn Session.view(self, page_size: Size) -> View {
   claim every row in result.rows { @shows(row) }
   claim result.text == @prompt.picker.text and identical(result.refusal, @refusal)
-  claim result.is_untouched == @prompt.picker.is_untouched
+  claim result.is_untouched == @prompt.picker.is_untouched()
   claim result.row_count == @prompt.picker.matches.size
   claim result.trail == @prompt.trail()
   claim result.highlighted
@@ -289,7 +290,7 @@ pub fn Session.view(self, page_size: Size) -> View {
     trail: @prompt.trail(),
     parameter: @prompt.parameter(),
     text: picker.text,
-    is_untouched: picker.is_untouched,
+    is_untouched: picker.is_untouched(),
     rows: picker.rows(first, page_size),
     row_count: picker.row_count(),
     highlighted,

@@ -5,23 +5,23 @@ part of session
 // What an input may change in a prompt that it doesn't leave.
 spec fn is_edited_by(input: Input, before: Picker, after: Picker) -> Bool {
   same_search = after.text == before.text
-    and after.is_untouched == before.is_untouched
+    and after.is_untouched() == before.is_untouched()
     and after.matches == before.matches
   same_marks =
-    after.marked == before.marked and after.are_marks_suggested == before.are_marks_suggested
+    after.marked == before.marked and after.are_marks_suggested() == before.are_marks_suggested()
   count = before.matches.size
 
   // An app's text field reports the text that stepping back restored, which mustn't undo that.
   is_retyped = if after.text == before.text {
     identical(after, before)
   } else {
-    same_marks and is_searched_anew(before, after) and not after.is_untouched
+    same_marks and is_searched_anew(before, after) and not after.is_untouched()
   }
 
   same_rows = same_search and same_marks
   match input {
-    :insert(text) if before.is_untouched and text.size > 0 =>
-      after.text == text and not after.is_untouched and same_marks
+    :insert(text) if before.is_untouched() and text.size > 0 =>
+      after.text == text and not after.is_untouched() and same_marks
     :insert(text) => after.text == before.text + text and is_retyped
     :set_text(text) => after.text == text and is_retyped
     :backspace => after.text.bytes.is_prefix_of(before.text.bytes)
@@ -33,8 +33,8 @@ spec fn is_edited_by(input: Input, before: Picker, after: Picker) -> Bool {
       and after.highlight == if 0 <= row < count { row } else { before.highlight }
     :toggle => same_search
       and after.highlight == before.highlight
-      and after.are_marks_suggested
-        == (before.are_marks_suggested and after.marked == before.marked)
+      and after.are_marks_suggested()
+        == (before.are_marks_suggested() and after.marked == before.marked)
       and every entry: Size {
         before.matches.get(before.highlight) == entry
           or after.marked.has(entry) == before.marked.has(entry)
@@ -48,7 +48,7 @@ spec fn is_searched_anew(before: Picker, after: Picker) -> Bool {
   if not is_blank_text(after.text) {
     after.highlight == 0
   } else if not is_blank_text(before.text) {
-    after.is_unfiltered() and after.highlight == before.opening_row
+    after.is_unfiltered() and after.highlight == before.opening_row()
   } else {
     after.matches == before.matches and after.highlight == before.highlight
   }
