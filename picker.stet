@@ -1,5 +1,9 @@
 // A line of text above the list that it filters, with one row highlighted. An entry is a position
 // in the whole list, and a row is a position among the entries that match.
+//
+// It's also the one place that knows what was suggested, and whether the person has taken it over.
+
+part picker_rules
 
 import unicode
 import ./arguments { Value }
@@ -81,29 +85,6 @@ internal fn Picker.opening_row(self) -> Size {
   if @preset is some(:highlighted(entry)) { entry } else { 0 }
 }
 
-// Whether it has every row, in order, and no text, highlight or marks but the suggestion's.
-internal spec fn Picker.is_as_opened(self) -> Bool {
-  @is_unfiltered()
-    and @is_untouched() == (@preset is some(:typed(_)))
-    and (if @is_untouched() { @shows_suggested_text() } else { @text == "" })
-    and @highlight == (if @preset is some(:highlighted(entry)) { entry } else { 0 })
-    and @opening_row() == @highlight
-    and @are_marks_suggested() == (@preset is some(:marked(_)))
-    and if @preset is some(:marked(entries)) { @marked == entries } else { @marked.size == 0 }
-}
-
-// Whether nothing is suggested, typed or marked, and every entry has a row, with the first one
-// highlighted.
-internal spec fn Picker.is_as_new(self) -> Bool { @preset is none and @is_as_opened() }
-
-internal spec fn Picker.shows_suggested_text(self) -> Bool {
-  @preset is some(:typed(value)) and @text == value.label()
-}
-
-internal spec fn Picker.is_unfiltered(self) -> Bool {
-  @matches.size == @labels.size and every row, entry in @matches { entry == row }
-}
-
 internal fn Picker.row_count(self) -> Size { @matches.size }
 
 internal fn Picker.highlighted_row(self) -> Size? {
@@ -154,10 +135,6 @@ internal fn Picker.move_to(edit self, row: Int) {
   if 0 <= row < @matches.size { @highlight = row }
 }
 
-internal spec fn Picker.lists_every_mark(self) -> Bool {
-  every entry in @marked { @matches.has(entry) }
-}
-
 internal fn Picker.hides_suggested_mark(self) -> Bool {
   claim result == (@are_marks_suggested() and not @lists_every_mark())
 
@@ -192,16 +169,6 @@ internal fn Picker.toggle_mark(edit self) {
     @marked.push(entry)
     @marked_set.add(entry)
   }
-}
-
-// Whether the row shows the entry that's at its index.
-internal spec fn Picker.draws(self, row: Row) -> Bool {
-  @matches.get(row.index) is some(entry)
-    and @labels.get(entry) == row.label
-    and @details.get(entry) == row.detail
-    and are_character_starts(row.matched, row.label)
-    and row.is_highlighted == (row.index == @highlight)
-    and row.is_marked == @marked.has(entry)
 }
 
 internal fn Picker.rows(self, first: Size, count: Size) -> List<Row> {
