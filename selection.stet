@@ -29,14 +29,7 @@ internal spec fn Selection.has_items_for(self, parameter: Parameter) -> Bool {
 // Returns the argument if the selection leaves no doubt about it, or none if it has to be asked
 // for.
 internal fn Selection.settle(self, parameter: Parameter) -> Value? {
-  claim if result is some(value) { parameter.from_selection and fits(value, parameter.kind) }
   claim if result is some(value) { @settles(parameter, value) } else { @leaves_open(parameter) }
-
-  // It never guesses among several items, or uses one that isn't selected.
-  claim if result is some(:item(chosen)) {
-    @items.has(chosen) and every item in @items { item.kind != chosen.kind or item.id == chosen.id }
-  }
-
   claim if result is none and @has_items_for(parameter) { @has_several_for(parameter) }
 
   if not parameter.from_selection { return none }
