@@ -68,14 +68,13 @@ fn terms_of(text: Str) -> List<Text> {
 // terms than people usually type, so that typing takes one pass over the labels and no trial.
 const first_trial_terms = 8
 
-// A term that's longer than the searched part of a label can match only if most of it is accents,
-// so that much of it is nearly always enough to rule it out.
+// A trial is cut by length too, since a paste may be one very long word. A term seldom matches once
+// it's longer than the searched part of a label, so that's how much is allowed for each.
 const trial_chars_per_term = max_searched_chars
 
 // Whether the start of the terms already matches nothing. A search can cost as much as its text
 // times the labels, even if nothing matches. More text never matches more labels, so a long paste
-// is tried a little at a time, and doubling keeps all the trials together to about the whole's
-// cost.
+// is tried a little at a time. Doubling keeps the trials few, if the labels go on matching.
 fn Search.is_ruled_out_by_start(self, terms: [Text]) -> Bool {
   var count = first_trial_terms
   loop {
