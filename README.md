@@ -227,3 +227,11 @@ These rules are proved for any commands, context, last invocation and inputs, ap
 test/large.stet runs 10,000 commands, 50 panels and 500,000 items. Opening the box there takes about 40 ms, opening the item prompt 250 ms, and a keystroke up to 30 ms. Finish takes 0.7 s to pass that prompt with every item suggested, and Repeat takes 0.5 s to issue them all again. It also opens 150,000 commands, types a label that 100,000 items share, pastes megabytes into a search and searches for labels of five million characters, and fails if any step takes 5 s.
 
 A search takes time for each different word, and for each label that matches them all. At the limit of 10,000 code points, the slowest search of one label that we could contrive takes a third of a second with drawing, so a page of 20 such labels takes 6 s. 2,500 numbers take 1 s among 10,000 short labels that each match them all. Toggling takes time in proportion to the number of marks, so marking 200,000 items one by one takes 1.5 s.
+
+## Known limits
+- The demo drops separately written accents from its rows, hides the end of a long text, and takes Escape and Enter that arrive together as Enter.
+- Among 100,000 items, 1,000 suggestions of items that are no longer listed take seconds. So does pasting one of many long labels that are alike, such as log lines.
+- With the last mark taken off, Enter takes the highlighted row, which may be the one that was just unmarked.
+- Finish at an optional yes or no takes the highlighted answer. Finish also accepts a suggestion where something was selected but didn't settle the argument.
+- Repeat mixes new and old arguments without showing them, and no command can opt out of it.
+- Straight and curly apostrophes don't find each other. Nor does "..." find "…", "oeuvre" find "Œuvre", or "pdf" find "ＰＤＦ". A pasted zero-width space can hide a match, and so can a half-typed Korean syllable, as in "한ㄱ" for "한글".
