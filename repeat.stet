@@ -47,6 +47,7 @@ internal fn repeat_among<Action: Owned + Key + Copy>(
         and is_drawn_from(value, listed)
     }
 
+    // So if the loop ends, no parameter gave a reason to refuse.
     invariant every at in 0..draft.values.size {
       can_supply(draft.command.parameters[at], last, context)
     }
